@@ -95,11 +95,13 @@ fn draft(edit rng: Rng, scale: Scale, dance: Dance) -> Draft {
   Draft { tones: question + answer, beats: opening + asking + opening + closing }
 }
 
-// A draft is worse for each note of the scale that it leaves out, and for harping on one note.
+// A draft is worse for each note of the scale that it leaves out, for harping on one note, and for
+// each wide leap.
 fn Draft.faults(self, scale: Scale) -> Int {
-  var faults = 3 * scale.count(tone => not @tones.has(tone))
+  var faults = 10 * scale.count(tone => not @tones.has(tone))
   for i in 2..@tones.size {
     if @tones[i] == @tones[i - 1] and @tones[i] == @tones[i - 2] { faults += 1 }
+    if (@tones[i] - @tones[i - 1]).abs() > 5 { faults += 1 }
   }
 
   faults
