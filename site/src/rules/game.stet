@@ -1,0 +1,91 @@
+// All that's saved of a game, and the moves that change it.
+import json { Json }
+import random
+import ./building { Building }
+import ./fees { fee, is_whole }
+import ./requests { Request, deal }
+import ./ringer { Ringing, covered }
+import ./streets { Street, reach }
+import ./tower { Quote, Refusal, Tower }
+import ./town { Person, PersonId, people_per_street, population }
+
+type Coins = Int where it >= 0
+type StreetCount = Int where 1 <= it <= population / people_per_street
+
+pub type Game {
+  pub readonly seed: Int,
+  pub readonly day: Int = 1,
+  pub readonly coins: Coins = 0,
+  pub readonly tower: Tower = Tower(),
+  // A street that has once heard the bells goes on sending requests, even if its bell is melted.
+  pub readonly streets_known: StreetCount = 1,
+  pub readonly requests: List<Request> = [],
+  // The people who have heard their tune with no note missing.
+  pub readonly delighted: Set<PersonId> = Set(),
+}
+
+pub Game is Json
+
+// Here and below, `people` are the townspeople that the game's seed gives.
+pub fn Game.new(seed: Int, people: [Person]) -> Game {
+  var game = Game { seed }
+  game.deal_requests(people)
+  game
+}
+
+pub fn Game.people_known(self) -> Size { @streets_known * people_per_street }
+
+pub fn Game.is_won(self) -> Bool { @delighted.size == population }
+
+fn Game.deal_requests(edit self, people: [Person]) {
+  var rng = random.stream(@seed, @day)
+  @requests = deal(edit rng, people[..@people_known()], @tower.bells(), @delighted)
+}
+
+// Pays for a job at the foundry, on just the terms that the player was shown.
+pub fn Game.order(edit self, quote: Quote) {
+  claim if fails { identical(self, old self) }
+  claim if succeeds { @coins == old @coins - quote.price() }
+  claim if succeeds {
+    @tower.bronze() == old @tower.bronze() + quote.bought - quote.lost
+  }
+
+  if quote.price() > @coins { fail Refusal.too_dear }
+  @tower.work(quote)
+  @coins -= quote.price()
+  if quote.job.new_bell() is some(bell) { @streets_known = max(@streets_known, reach(bell)) }
+}
+
+pub fn Game.build(edit self, building: Building) {
+  claim if fails { identical(self, old self) }
+  claim if succeeds {
+    @tower.building == building and @coins == old @coins - building.price
+  }
+
+  if building.price > @coins { fail Refusal.too_dear }
+  @tower.move_to(building)
+  @coins -= building.price
+}
+
+// A request that's being rung. It has its town and its day, so that it can only be paid once.
+pub data Performance { seed: Int, day: Int, request: Request, ringing: Ringing }
+
+pub fn Game.begin(self, request: Request, people: [Person]) -> Performance {
+  ringing = Ringing(people[request.person].tune.notes, @tower.bells())
+  Performance { seed: @seed, day: @day, request, ringing }
+}
+
+// Collects the fee for the notes that really rang, and starts the next day.
+pub fn Game.settle(edit self, performance: Performance, people: [Person]) {
+  require performance.ringing.is_over()
+  claim succeeds == (performance.seed == old @seed and performance.day == old @day)
+  claim if fails { identical(self, old self) } else { @day == old @day + 1 }
+  claim identical(@tower, old @tower)
+
+  if performance.seed != @seed or performance.day != @day { fail Refusal.out_of_date }
+  strokes = performance.ringing.strokes
+  @coins += fee(strokes, performance.request.occasion)
+  if is_whole(strokes) { @delighted.add(performance.request.person) }
+  @day += 1
+  @deal_requests(people)
+}

@@ -1,0 +1,56 @@
+import ./town { townspeople }
+
+fn rung_through(game: Game, request: Request, people: [Person]) -> Performance {
+  var performance = game.begin(request, people)
+  while not performance.ringing.is_over() { _ = performance.ringing.ring_next(game.tower.bells()) }
+  performance
+}
+
+test "a new game has three requests from the nearest street, and one is a wedding" (seed: Int) {
+  requests = Game(seed, townspeople(seed)).requests
+  expect Set.of(requests.map(request => request.person)).size == 3
+  expect requests.all(request => request.person < 4)
+  expect requests.count(request => request.occasion == :wedding) == 1
+}
+
+test "a performance is paid once" {
+  people = townspeople(1)
+  var game = Game(1, people)
+  performance = rung_through(game, game.requests[0], people)
+  game.settle(performance, people)
+  expect game.day == 2 and game.coins > 0 and game.delighted.is_empty()
+  expect game.settle(performance, people) fails Refusal.out_of_date
+}
+
+test "someone whose tune has become whole asks for it the next morning" (seed: Int) {
+  people = townspeople(seed)
+  var game = Game { ..Game(seed, people), coins: 100 }
+  game.order(game.tower.quote(:cast(22)))
+  game.deal_requests(people)
+  expect game.requests[0].person == 0
+  game.settle(rung_through(game, game.requests[0], people), people)
+  expect game.delighted.keys() == [0]
+}
+
+test "a bell can be bought with the last coin, but not on credit" {
+  var game = Game { seed: 1, coins: 26 }
+  expect game.order(game.tower.quote(:cast(21))) fails Refusal.too_dear
+  expect game.build(:handcart) fails Refusal.too_dear
+  game.order(game.tower.quote(:cast(22)))
+  expect game.coins == 0
+}
+
+test "a street stays known after the bell that reached it is melted" {
+  var game = Game { seed: 1, coins: 100 }
+  game.order(game.tower.quote(:cast(21)))
+  game.order(game.tower.quote(:melt(21)))
+  expect game.streets_known == 2
+}
+
+test "a saved game reads back, unless its bronze doesn't add up" {
+  var game = Game { seed: 1, coins: 100 }
+  game.order(game.tower.quote(:cast(21)))
+  saved = json.encode(game)
+  expect json.try_decode<Game>(saved) == game
+  expect json.try_decode<Game>(saved.replace(`"yard":0`, `"yard":5`)) is none
+}
