@@ -5,9 +5,9 @@ import ./pitch { BronzePitch }
 // The bicycle bell doesn't need a hook.
 pub table Building | title: Str     | hooks: Int | deepest: BronzePitch | price: Int {
   bicycle          | "bicycle"      | 2          | 19                   | 0
-  handcart         | "handcart"     | 4          | 15                   | 60
-  frame            | "timber frame" | 7          | 10                   | 350
-  belfry           | "brick belfry" | 12         | 5                    | 1500
+  handcart         | "handcart"     | 4          | 15                   | 200
+  frame            | "timber frame" | 7          | 10                   | 900
+  belfry           | "brick belfry" | 12         | 5                    | 2500
   tower            | "great tower"  | 24         | 0                    | 6000
 }
 

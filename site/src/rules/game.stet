@@ -15,7 +15,7 @@ type StreetCount = Int where 1 <= it <= population / people_per_street
 pub type Game {
   pub readonly seed: Int,
   pub readonly day: Int = 1,
-  pub readonly coins: Coins = 0,
+  pub readonly coins: Coins = 35,
   pub readonly tower: Tower = Tower(),
   // A street that has once heard the bells goes on sending requests, even if its bell is melted.
   pub readonly streets_known: StreetCount = 1,

@@ -18,7 +18,7 @@ test "a performance is paid once" {
   var game = Game(1, people)
   performance = rung_through(game, game.requests[0], people)
   game.settle(performance, people)
-  expect game.day == 2 and game.coins > 0 and game.delighted.is_empty()
+  expect game.day == 2 and game.coins > 35 and game.delighted.is_empty()
   expect game.settle(performance, people) fails Refusal.out_of_date
 }
 
@@ -33,7 +33,7 @@ test "someone whose tune has become whole asks for it the next morning" (seed: I
 }
 
 test "a bell can be bought with the last coin, but not on credit" {
-  var game = Game { seed: 1, coins: 26 }
+  var game = Game { seed: 1, coins: 52 }
   expect game.order(game.tower.quote(:cast(21))) fails Refusal.too_dear
   expect game.build(:handcart) fails Refusal.too_dear
   game.order(game.tower.quote(:cast(22)))

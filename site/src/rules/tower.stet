@@ -3,7 +3,7 @@ import json { Json }
 import ./building { Building }
 import ./pitch { Bells, BronzePitch, Pounds, bicycle_bell, weight }
 
-pub const coins_per_pound = 2
+pub const coins_per_pound = 4
 
 pub type Tower {
   pub readonly building: Building = :bicycle,

@@ -17,7 +17,7 @@ test "recasting loses a tenth of the old bell, rounded up, and leaves the rest i
 
 test "recasting to a deeper bell buys only what's short" {
   quote = tower_after([:cast(22)]).quote(:recast(22, 19))
-  expect (quote.lost, quote.bought, quote.yard_after, quote.price()) == (2, 14, 0, 28)
+  expect (quote.lost, quote.bought, quote.yard_after, quote.price()) == (2, 14, 0, 56)
 }
 
 test "melting loses a fifth, and the next casting uses what's left" {

@@ -1,0 +1,61 @@
+import ./fees { fee, is_whole }
+import ./game { Game }
+import ./pitch { Pitch, bicycle_bell }
+import ./ringer { rehearse }
+import ./town { townspeople }
+import ./tune { Note, Tune }
+
+fn person_who_hums(pitches: [Pitch]) -> Person {
+  tune = Tune { notes: pitches.map(pitch => Note { pitch, ticks: 1 }), keynote: 0, dance: :jig }
+  Person { id: 0, name: "Ada", trade: "tinker", street: :yard, tune }
+}
+
+test "a job's gain counts tunes and notes, and what's lost with a melted bell" {
+  people = [person_who_hums([0, 2, 0, 2]), person_who_hums([0, 3, 3])]
+  expect coverage(people, [24]) == Coverage { whole_tunes: 0, notes: 4 }
+  expect gain(people, [24], :cast(22)) == Coverage { whole_tunes: 1, notes: 2 }
+  expect gain(people, [24], :cast(23)) == Coverage {}
+  expect gain(people, [22, 24], :recast(22, 21)) == Coverage { whole_tunes: 0, notes: -1 }
+  expect gain(people, [22, 24], :melt(22)) == Coverage { whole_tunes: -1, notes: -2 }
+}
+
+// Saves up for the bell that adds most, or for the next building when there's no room for one.
+fn follow_advice(edit game: Game, people: [Person]) {
+  loop {
+    tower = copy game.tower
+    jobs = List
+      .filled_by(bicycle_bell, bell => Job.cast(bell))
+      .filter(job => tower.obstacle(job) is none)
+    if jobs.max_by(job => gain(people[..game.people_known()], tower.bells(), job).notes)
+        is some(job) {
+      game.order(tower.quote(job)) catch :too_dear { return }
+    } else {
+      game.build(tower.building.next() else return) catch :too_dear { return }
+    }
+  }
+}
+
+// Takes a request that would delight someone, or else the one that pays best.
+fn ring_for_a_day(edit game: Game, people: [Person]) {
+  bells = game.tower.bells()
+  request = game.requests.max_by(request => {
+    strokes = rehearse(people[request.person].tune.notes, bells).strokes
+    (is_whole(strokes) and not game.delighted.has(request.person), fee(strokes, request.occasion))
+  })
+
+  var performance = game.begin(request else panic("nobody asked"), people)
+  while not performance.ringing.is_over() { _ = performance.ringing.ring_next(bells) }
+  game.settle(performance, people)
+}
+
+test "a player who follows the advice wins in 60 to 100 days" {
+  seed = each(1..=5)
+  people = townspeople(seed)
+  var game = Game(seed, people)
+  while not game.is_won() and game.day < 100 {
+    ring_for_a_day(edit game, people)
+    follow_advice(edit game, people)
+  }
+
+  expect game.is_won() and game.day >= 60
+}
