@@ -72,6 +72,13 @@ pub fn Ringing.ring_next(edit self, bells: Bells) -> Stroke {
   stroke
 }
 
+// How the tune will have gone, if the bells stay as they are.
+pub fn Ringing.finished_on(self, bells: Bells) -> Ringing {
+  var ringing = self
+  while not ringing.is_over() { _ = ringing.ring_next(bells) }
+  ringing
+}
+
 // How the whole tune would go on these bells.
 pub fn rehearse(notes: [Note], bells: Bells) -> Ringing {
   claim result.is_over() and result.notes == notes
@@ -79,9 +86,7 @@ pub fn rehearse(notes: [Note], bells: Bells) -> Ringing {
     covered(notes, bells, shift) <= result.strokes.count(stroke => stroke is not none)
   }
 
-  var ringing = Ringing(notes, bells)
-  while not ringing.is_over() { _ = ringing.ring_next(bells) }
-  ringing
+  Ringing(notes, bells).finished_on(bells)
 }
 
 // A new bell never costs a tune any notes, although it may change the key.

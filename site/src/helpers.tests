@@ -1,0 +1,53 @@
+// The page tests play in the town whose seed is 1. Their figures were worked out by hand from its
+// first tunes, which go like this, in semitones from the keynote.
+//
+//   0 Olive's Rhyme, in E♭   2 0 2 0 2 0 0 2 0 2       2 0 2 0 2 0 2 0 2 0
+//   1 Juno's Polka, in B♭    0 4 4 0 4 0 2 4 2 2       0 4 4 0 4 0 2 4 2 0
+//   2 Mabel's Waltz, in A♭   0 3 0 0 3 0 0 3 0         0 3 0 0 3 0 3 0 0
+//   3 Hugo's Polka, in F♯    2 0 2 0 2 -3 -3 0 2 0 2   2 0 2 0 2 -3 -3 2 0 -3 0
+import json
+import test_tabs { BrowserTab, css, open_blank_tab }
+import ./rules/building { Building }
+import ./rules/pitch { BronzePitch, weight }
+
+// Opens a saved game in which Juno and Olive ask for market day, and Hugo for a wedding.
+pub fn open_game(
+  coins: Int = 35,
+  building: Building = :bicycle,
+  hung: List<BronzePitch> = [],
+  streets_known: Int = 1,
+  delighted: List<Int> = [],
+) -> BrowserTab {
+  saved = """
+    \{
+      "seed": 1, "coins": {coins}, "streets_known": {streets_known},
+      "delighted": {json.encode(delighted)},
+      "tower": \{
+        "building": "{building.name}", "hung": {json.encode(hung)}, "bought": {hung.sum(weight)}
+      \},
+      "requests": [
+        \{ "person": 1, "occasion": "market" \},
+        \{ "person": 3, "occasion": "wedding" \},
+        \{ "person": 0, "occasion": "market" \}
+      ]
+    \}
+    """
+
+  tab = open_blank_tab()
+  tab.store(:local, "game", saved)
+  tab.visit("/")
+  tab
+}
+
+pub fn text_of(tab: BrowserTab, selector: Str) -> Text { tab.texts(css(selector)).join(" | ") }
+
+// Reads a drawn tune back, with an o for each note that rings and a dot for each gap.
+pub fn score_in(tab: BrowserTab, selector: Str) -> Text {
+  var score = ""
+  for n in 1..=tab.count(css("{selector} .score rect")) {
+    is_rung = tab.count(css("{selector} .score .rung:nth-of-type({n})")) == 1
+    score.add(if is_rung { "o" } else { "." })
+  }
+
+  score
+}

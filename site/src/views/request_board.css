@@ -1,0 +1,28 @@
+.requests { display: flex; flex-direction: column; gap: 8px; min-width: 0; }
+h2 { display: flex; justify-content: space-between; align-items: baseline; margin: 0 2px; font-size: 1.25rem; }
+h2 small { font: 0.85rem var(--font-sans); color: var(--muted-foreground); }
+ul { display: grid; flex: 1; gap: 8px; margin: 0; padding: 0; list-style: none; }
+
+.request {
+  display: grid;
+  grid-template-columns: minmax(0, 1fr) 7.6rem;
+  align-content: center;
+  align-items: center;
+  gap: 10px 14px;
+  margin: 0;
+  padding: 10px 14px;
+  border: 1px solid var(--border);
+  border-radius: 12px;
+  background: var(--card);
+  transition: border-color 0.3s, opacity 0.3s;
+}
+
+.request.playing { border-color: var(--gold); }
+ul:has(.playing) .request:not(.playing) { opacity: 0.55; }
+h3 { margin: 0; font-size: 1.1rem; }
+p { margin: 0; font-size: 0.8rem; color: var(--muted-foreground); }
+.occasion { display: flex; align-items: center; gap: 5px; color: #9fd4c0; }
+.wedding .occasion { color: #f5a9bd; }
+.covered { text-align: center; line-height: 1.25; }
+.covered strong { display: block; color: var(--gold); }
+button { padding-inline: 0; }

@@ -1,0 +1,45 @@
+// Today's requests, of which the player rings one.
+import icons { Icon }
+import ../rules/offers { Offer, offers }
+import ../state/saved
+import ../state/stage
+import ./score { Score }
+import ./words { Coins, notes_text }
+
+pub view RequestBoard() {
+  <section class="requests" aria-label="Today's requests">
+    <h2>"Day {saved.game.day}" <small>"Ring one of today's requests"</small></h2>
+    <ul>
+      for i, offer in offers(saved.game, saved.people) key i { <RequestCard offer={offer}/> }
+    </ul>
+  </section>
+}
+
+view RequestCard(offer: Offer) {
+  live occasion = offer.request.occasion
+  live title = offer.person.tune_title()
+  live is_playing = stage.perform.running and stage.recital?.person.id == offer.person.id
+
+  <li class="request {@occasion.name}" class.playing={@is_playing}>
+    <div class="about">
+      <h3>{@title}</h3>
+      <p class="occasion">
+        <Icon name={if @occasion == :wedding { icons.heart } else { icons.shopping_basket }}/>
+        "{@occasion.title} ×{@occasion.rate}, or ×{@occasion.whole_rate} if whole"
+      </p>
+    </div>
+    <button
+      class="primary"
+      aria-label="Ring {@title} for {offer.fee.with_noun("coin", "coins")}"
+      aria-disabled={stage.perform.running}
+      on.click={stage.perform(offer.request)}
+    >
+      "Ring " <Coins count={offer.fee}/>
+    </button>
+    <Score ringing={offer.ringing}/>
+    <p class="covered">
+      {notes_text(offer.ringing)}
+      if offer.would_delight { <strong>" Whole at last!"</strong> }
+    </p>
+  </li>
+}

@@ -1,0 +1,72 @@
+import test_tabs { css, open_tab, wait }
+import ../helpers { open_game, score_in, text_of }
+
+with test_tabs
+
+test "each request shows the notes that would ring, and the fee" {
+  tab = open_game()
+  expect text_of(tab, ".request h3") == "Juno's Polka | Hugo's Polka | Olive's Rhyme"
+  expect text_of(tab, ".covered") == "8 of 20 notes | 9 of 22 notes | 10 of 20 notes"
+  expect text_of(tab, ".request button") == "Ring 16 coins | Ring 9 coins | Ring 20 coins"
+  expect score_in(tab, ".wedding") == "o.o.o...o.oo.o.o..o..."
+}
+
+test "a score puts higher notes higher, and draws longer notes longer" {
+  tab = open_game()
+  (first, sixth) =
+    (css(".wedding .score rect:nth-of-type(1)"), css(".wedding .score rect:nth-of-type(6)"))
+  expect ["x", "y", "width"].map(name => tab.attribute(first, name)) == ["0.00%", "14.29%", "5.85%"]
+  expect ["x", "y"].map(name => tab.attribute(sixth, name)) == ["18.75%", "85.71%"]
+}
+
+test "a request is rung note by note, and then paid" {
+  tab = open_game()
+  tab.click("Ring Juno's Polka for 16 coins")
+  expect text_of(tab, ".key")
+    == "For the sweep of Tinker's Yard, rung up 10 semitones, from B♭ to A♭"
+  wait(600ms)
+  expect tab.count(css(".sky-score .heard")) == 3 and text_of(tab, "#coins") == "35"
+  wait(6s)
+  expect score_in(tab, ".sky-score") == ".oo.o..o...oo.o..o.."
+  expect text_of(tab, ".outcome") == "8 of 20 notes rang, for 16 coins."
+  tab.reload()
+  expect text_of(tab, "#coins") == "51" and tab.has_text(css(".requests h2"), "Day 2")
+}
+
+test "a whole tune earns the higher rate, and delights its owner" {
+  tab = open_game(hung: [22, 19])
+
+  // 17 strokes reach one street, and 5 reach two. A whole wedding pays five times that.
+  tab.click("Ring Hugo's Polka for 135 coins")
+  wait(7s)
+  expect text_of(tab, ".outcome")
+    == "22 of 22 notes rang, for 135 coins. Hugo lights a lamp for you!"
+  expect text_of(tab, "header dd") == "170 | 0 lb | 1 of 36"
+}
+
+test "only one request is rung at a time" {
+  tab = open_game()
+  tab.double_click("Ring Juno's Polka for 16 coins")
+  tab.press_in("Ring Olive's Rhyme for 20 coins", "enter")
+  wait(30s)
+  expect text_of(tab, "#coins") == "51"
+}
+
+test "a reload in the middle of a tune leaves the day to be rung again" {
+  tab = open_game()
+  tab.click("Ring Juno's Polka for 16 coins")
+  wait(3s)
+  tab.reload()
+  wait(10s)
+  expect text_of(tab, "#coins") == "35" and tab.is_enabled("Ring Juno's Polka for 16 coins")
+}
+
+test "two tabs that ring the same day are paid once" {
+  (first, second) = (open_game(), open_tab("/"))
+  first.click("Ring Juno's Polka for 16 coins")
+  wait(1s)
+  second.click("Ring Olive's Rhyme for 20 coins")
+  wait(10s)
+  expect text_of(first, "#coins") == "51" and text_of(second, "#coins") == "51"
+  expect second.has_text(css(".outcome"), "no fee")
+}

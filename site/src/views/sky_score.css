@@ -1,0 +1,25 @@
+.sky-score {
+  --score-height: 6.6cqw;
+  --note-thickness: 9px;
+  position: absolute;
+  inset: 3.5% 3.5% auto 31%;
+  pointer-events: none;
+}
+
+h2 { margin: 0; font-size: 1.4rem; }
+p { margin: 0; }
+.key { margin-bottom: 10px; font-size: 0.85rem; color: #cfcbea; }
+.welcome { max-width: 32rem; margin-top: 6px; color: #e2defa; }
+.outcome { min-height: 1.5em; padding-top: 2px; font-size: 0.9rem; color: #ffe7ae; }
+
+@container (width < 700px) {
+  .sky-score {
+    --score-height: 48px;
+    --note-thickness: 6px;
+    position: static;
+    min-height: 11.5rem;
+    padding: 12px 14px 0;
+  }
+
+  h2 { font-size: 1.2rem; }
+}

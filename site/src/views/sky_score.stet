@@ -1,0 +1,59 @@
+// The tune that's being rung, written across the sky, with the ringer's key and what it earned.
+import ../rules/pitch { letter }
+import ../state/saved
+import ../state/stage { Recital }
+import ./score { Score }
+import ./words { notes_text }
+
+fn key_text(keynote: Int, shift: Int) -> Text {
+  if shift == 0 { return "in its own key of {letter(keynote)}" }
+  direction = if shift > 0 { "up" } else { "down" }
+  distance = shift.abs().with_noun("semitone", "semitones")
+  "{direction} {distance}, from {letter(keynote)} to {letter(keynote + shift)}"
+}
+
+expect key_text(7, 0) == "in its own key of G"
+expect key_text(7, 15) == "up 15 semitones, from G to B♭"
+expect key_text(0, -1) == "down 1 semitone, from C to B"
+
+fn outcome_text(recital: Recital) -> Text {
+  match recital.outcome {
+    :ringing => ""
+    :paid(coins, is_first_whole) => {
+      earned = "{notes_text(recital.ringing)} rang, for {coins.with_commas()} coins."
+      if is_first_whole { "{earned} {recital.person.name} lights a lamp for you!" } else { earned }
+    }
+    :overtaken => "The game moved on in another tab, so there's no fee for this one."
+  }
+}
+
+pub view SkyScore() {
+  <div class="sky-score">
+    if stage.recital is some(recital) { <NowRinging recital={recital}/> } else { <Welcome/> }
+    <p class="outcome" role="status">{stage.recital.map(outcome_text) else ""}</p>
+  </div>
+}
+
+view NowRinging(recital: Recital) {
+  live person = recital.person
+
+  <h2>{@person.tune_title()}</h2>
+  <p class="key">
+    "For the {@person.trade} of {@person.street.title}, "
+    "rung {key_text(@person.tune.keynote, recital.ringing.shift)}"
+  </p>
+  <Score ringing={recital.ringing.finished_on(saved.bells)} played={recital.ringing.strokes.size}/>
+}
+
+view Welcome() {
+  if saved.game.day == 1 {
+    <h2>"One bicycle bell, and a town full of tunes"</h2>
+    <p class="welcome">
+      "Turn your sound on, and ring a request. The notes that you don't own will be silent. "
+      "Spend the fee on bells, until all 36 townspeople have heard their tunes whole."
+    </p>
+  } else {
+    <h2>"Welcome back"</h2>
+    <p class="welcome">"The ropes are where you left them, and the town is listening."</p>
+  }
+}
