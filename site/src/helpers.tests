@@ -8,7 +8,8 @@
 import json
 import test_tabs { BrowserTab, css, open_blank_tab }
 import ./rules/building { Building }
-import ./rules/pitch { BronzePitch, weight }
+import ./rules/pitch { BronzePitch, Pitch, weight }
+import ./sound/speaker { Speaker }
 
 // Opens a saved game in which Juno and Olive ask for market day, and Hugo for a wedding.
 pub fn open_game(
@@ -51,3 +52,11 @@ pub fn score_in(tab: BrowserTab, selector: Str) -> Text {
 
   score
 }
+
+pub data SilentSpeaker {}
+
+pub SilentSpeaker is Speaker {
+  fn play(self, _bell: Pitch) {}
+}
+
+pub fn bells_heard() -> List<Int> { Speaker.play.calls.map(call => call.args.bell) }

@@ -1,6 +1,7 @@
 // The game, which is saved in the browser and is the same in every tab.
 import storage
 import ../rules/game { Game, Performance }
+import ../rules/pitch { Pitch }
 import ../rules/town { townspeople }
 
 fn new_game() -> Game {
@@ -17,6 +18,8 @@ pub live game = @slot.value
 live town_seed = @game.seed
 pub live people = townspeople(@town_seed)
 pub live bells = @game.tower.bells()
+
+pub fn owns(bell: Pitch) -> Bool { @game.tower.owns(bell) }
 
 pub fn settle(performance: Performance) {
   everyone = @people

@@ -4,6 +4,7 @@ import ../rules/game { Performance }
 import ../rules/requests { Request }
 import ../rules/ringer { Ringing }
 import ../rules/town { Person }
+import ./ropes
 import ./saved
 
 pub type Outcome = ringing | paid(coins: Int, is_first_whole: Bool) | overtaken
@@ -20,7 +21,7 @@ pub var recital: Recital? = none
 // Rings each note in its time, on the bells that are there at that moment.
 fn ring_through(take playing: Recital) -> Recital {
   for note in copy playing.ringing.notes {
-    _ = playing.ringing.ring_next(saved.bells)
+    if playing.ringing.ring_next(saved.bells) is some(bell) { ropes.pull(bell) }
     @recital = playing
     await sleep(playing.person.tune.dance.tick * note.ticks)
   }

@@ -1,7 +1,8 @@
 import test_tabs { css, open_tab, wait }
-import ../helpers { open_game, score_in, text_of }
+import ../helpers { SilentSpeaker, open_game, score_in, text_of }
+import ../sound/speaker { Speaker }
 
-with test_tabs
+with test_tabs, Speaker = SilentSpeaker {}
 
 test "each request shows the notes that would ring, and the fee" {
   tab = open_game()

@@ -4,6 +4,7 @@ dl { display: flex; gap: 28px; margin: 0; }
 dl div { display: flex; align-items: baseline; gap: 0 8px; }
 dt { font-size: 0.8rem; font-weight: 400; color: var(--muted-foreground); }
 dd { margin: 0; font-size: 1.2rem; font-weight: 600; font-variant-numeric: tabular-nums; color: var(--foreground); }
+.tools { display: flex; gap: 2px; }
 
 @media (width < 960px) {
   header { column-gap: 8px; }

@@ -1,6 +1,7 @@
 // The title, and the figures that the player keeps an eye on.
 import icons { Icon }
 import ../rules/town { population }
+import ../state/ropes
 import ../state/saved
 
 pub view TopBar() {
@@ -15,5 +16,16 @@ pub view TopBar() {
         <dt>"Heard whole"</dt><dd id="delighted">"{saved.game.delighted.size} of {population}"</dd>
       </div>
     </dl>
+    <div class="tools">
+      <Tool label={if ropes.is_muted { "Unmute" } else { "Mute" }} on.press={ropes.toggle_sound()}>
+        <Icon name={if ropes.is_muted { icons.volume_x } else { icons.volume_2 }}/>
+      </Tool>
+    </div>
   </header>
+}
+
+view Tool(label: Str, on.press, children: view()) {
+  <button class="ghost icon" aria-label={label} data-tip={label} on.click={on.press()}>
+    children()
+  </button>
 }

@@ -1,0 +1,77 @@
+// Plays strokes through the browser's Web Audio. It's behind a port, so that tests can listen.
+import browser
+import random
+import ../rules/pitch { Pitch }
+import ./timbre
+
+pub port Speaker {
+  play(bell: Pitch)
+}
+
+pub data BrowserSpeaker {}
+
+pub BrowserSpeaker is Speaker {
+  fn play(self, bell: Pitch) { play_stroke(bell) }
+}
+
+data Output { context: AudioContext, input: GainNode }
+
+// A browser allows sound only after a click or a key press, so this is made for the first stroke.
+var output: Output? = none
+var strokes = Map<Int, AudioBuffer>()
+
+fn play_stroke(bell: Pitch) {
+  if @output is none and window.supports("AudioContext") { @output = open_output() }
+  Output { context, input } = @output else return
+  if context.state != :running { wake(context) }
+  if not @strokes.has(bell) {
+    @strokes[bell] = buffer_of(context, [timbre.stroke(bell, context.sample_rate)])
+  }
+
+  source = AudioBufferSourceNode(context, buffer: @strokes.get(bell))
+  source.connect(input)
+  source.start()
+}
+
+// A phone suspends sound during a call. If it won't resume yet, the next stroke asks again.
+action wake(context: AudioContext) {
+  overlap if running
+
+  await context.resume() catch _ { return }
+}
+
+// The bells are heard both directly and as an echo from the houses. The compressor keeps a quick
+// run of heavy bells from clipping.
+fn open_output() -> Output {
+  context = AudioContext()
+  input = GainNode(context, gain: 0.4)
+  compressor = DynamicsCompressorNode(context, threshold: -12, knee: 12, ratio: 6)
+  echo = ConvolverNode(context, buffer: buffer_of(context, echoes(context.sample_rate)))
+  echo_level = GainNode(context, gain: 0.35)
+
+  input.connect(compressor)
+  input.connect(echo)
+  echo.connect(echo_level)
+  echo_level.connect(compressor)
+  compressor.connect(context.destination)
+  Output { context, input }
+}
+
+// A second of fading noise for each ear.
+fn echoes(rate: F64) -> List<List<F64>> {
+  length = rate.to_int_clamped(1, 1_000_000)
+  var rng = random.new(0)
+  List.filled_by(
+    2,
+    _ => List.filled_by(length, i => (rng.float() - 0.5) * (0.001).pow(F64(i) / rate)),
+  )
+}
+
+fn buffer_of(context: AudioContext, channels: [List<F64>]) -> AudioBuffer {
+  buffer = context.create_buffer(channels.size, channels[0].size, context.sample_rate)
+  for i, samples in channels {
+    buffer.copy_to_channel(Float32Array(samples.map(sample => F32(sample))), i)
+  }
+
+  buffer
+}

@@ -1,0 +1,28 @@
+// The one way to make a bell sound, whether for a tune or for a click.
+import storage
+import ../rules/pitch { Pitch }
+import ../sound/speaker { Speaker }
+import ./saved
+
+live muted = storage.slot("muted", false)
+pub live is_muted = @muted.value
+
+pub fn toggle_sound() { @muted.set(not @is_muted) }
+
+// Each pull has a new number, so that a bell's swing starts again when it's struck twice.
+pub data Pull { key number: Int, bell: Pitch }
+
+// The latest pulls, for the picture to animate. Any earlier ones have come to rest.
+pub var pulls: List<Pull> = []
+const pulls_kept = 14
+
+pub fn latest_pull(bell: Pitch) -> Int? { @pulls.last_where(it => it.bell == bell)?.number }
+
+pub fn pull(bell: Pitch) {
+  claim before Speaker.play(sounded) { last saved.owns(sounded) returned true }
+
+  if not saved.owns(bell) { return }
+  if not @is_muted { Speaker.play(bell) }
+  @pulls.push(Pull { number: (@pulls.last()?.number else 0) + 1, bell })
+  if @pulls.size > pulls_kept { _ = @pulls.remove(0) }
+}
