@@ -15,9 +15,13 @@
   --muted-foreground: #aeadcc;
   --border: #33365c;
   --primary: #f0bd5a;
+  --primary-text: #f6c865;
+  --sidebar: #1c1e3b;
   --primary-foreground: #271a05;
   --gold: #f6c865;
   --gap-color: #a9a8d8;
+  --better: #8fe0b0;
+  --worse: #ffa694;
   --night: #171a45;
 }
 

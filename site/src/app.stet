@@ -1,8 +1,11 @@
 // A Tower of Bells. The rules are in rules/, what the page remembers is in state/, and what it
 // shows is in views/.
+import widgets/toasts
 import widgets/tooltips
 import ./sound/speaker { BrowserSpeaker, Speaker }
 import ./state/ropes
+import ./views/foundry { Foundry }
+import ./views/rack { Rack }
 import ./views/request_board { RequestBoard }
 import ./views/sky_score { SkyScore }
 import ./views/top_bar { TopBar }
@@ -18,7 +21,10 @@ view Page() {
     <main>
       <div class="stage"><SkyScore/></div>
       <RequestBoard/>
+      <Rack/>
+      <Foundry/>
     </main>
+    <toasts.ToastList/>
     <tooltips.Tooltips/>
   </div>
 }

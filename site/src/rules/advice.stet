@@ -1,7 +1,7 @@
 // What a change of bells would do for the town's tunes, so that the player can compare choices.
-import ./pitch { Bells }
+import ./pitch { Bells, BronzePitch, bicycle_bell }
 import ./ringer { best_fit }
-import ./tower { Job }
+import ./tower { Job, Tower }
 import ./town { Person }
 
 // How much of the town's music can be rung, or how much more could be.
@@ -27,4 +27,16 @@ pub fn gain(people: [Person], bells: Bells, job: Job) -> Coverage {
     whole_tunes: after.whole_tunes - before.whole_tunes,
     notes: after.notes - before.notes,
   }
+}
+
+// The ways to come by a bell, or to part with it if it's already hung.
+pub fn jobs_for(tower: Tower, bell: BronzePitch) -> List<Job> {
+  is_hung = tower.hung.has(bell)
+  var jobs: List<Job> = [if is_hung { :melt(bell) } else { :cast(bell) }]
+  for other in reverse 0..bicycle_bell {
+    recasting: Job = if is_hung { :recast(bell, other) } else { :recast(other, bell) }
+    if tower.obstacle(recasting) is none { jobs.push(recasting) }
+  }
+
+  jobs
 }

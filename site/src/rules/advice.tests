@@ -1,6 +1,6 @@
 import ./fees { fee, is_whole }
 import ./game { Game }
-import ./pitch { Pitch, bicycle_bell }
+import ./pitch { Pitch }
 import ./ringer { rehearse }
 import ./town { townspeople }
 import ./tune { Note, Tune }

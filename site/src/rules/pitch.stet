@@ -26,6 +26,8 @@ pub fn letter(semitones: Int) -> Text { letters[semitones.floor_mod(12)] }
 
 pub fn note_name(pitch: Pitch) -> Text { "{letter(pitch)}{4 + pitch / 12}" }
 
+pub fn is_natural(pitch: Pitch) -> Bool { letter(pitch).size == 1 }
+
 pub fn weight(pitch: BronzePitch) -> Pounds { weights[pitch] }
 
 pub proof fn deeper_bells_are_heavier(deep: BronzePitch, high: BronzePitch) {

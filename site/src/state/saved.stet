@@ -1,8 +1,10 @@
 // The game, which is saved in the browser and is the same in every tab.
 import storage
+import ../rules/building { Building }
 import ../rules/game { Game, Performance }
 import ../rules/pitch { Pitch }
-import ../rules/town { townspeople }
+import ../rules/tower { Quote }
+import ../rules/town { Person, townspeople }
 
 fn new_game() -> Game {
   seed = Random.below(1_000_000_000)
@@ -14,12 +16,21 @@ live slot = storage.slot("game", @first_game)
 
 pub live game = @slot.value
 
-// The seed has a value of its own, so that the tunes aren't composed again after every move.
+// These parts have values of their own, so that what follows from them isn't worked out again
+// after every fee.
 live town_seed = @game.seed
+live known_count = @game.people_known()
+pub live tower = @game.tower
+
 pub live people = townspeople(@town_seed)
-pub live bells = @game.tower.bells()
+pub live known_people: List<Person> = @people[..@known_count]
+pub live bells = @tower.bells()
 
 pub fn owns(bell: Pitch) -> Bool { @game.tower.owns(bell) }
+
+pub fn order(quote: Quote) { @slot.change(it => it.order(quote)) }
+
+pub fn build(building: Building) { @slot.change(it => it.build(building)) }
 
 pub fn settle(performance: Performance) {
   everyone = @people

@@ -3,6 +3,7 @@ import icons { Icon }
 import ../rules/town { population }
 import ../state/ropes
 import ../state/saved
+import ./words { pounds }
 
 pub view TopBar() {
   <header>
@@ -10,7 +11,7 @@ pub view TopBar() {
     <dl>
       <div><dt>"Coins"</dt><dd id="coins">{saved.game.coins.with_commas()}</dd></div>
       <div>
-        <dt>"Spare bronze"</dt><dd id="yard">"{saved.game.tower.yard.with_commas()} lb"</dd>
+        <dt>"Spare bronze"</dt><dd id="yard">{pounds(saved.tower.yard)}</dd>
       </div>
       <div>
         <dt>"Heard whole"</dt><dd id="delighted">"{saved.game.delighted.size} of {population}"</dd>

@@ -7,6 +7,12 @@ pub fn notes_text(ringing: Ringing) -> Text {
   "{notes_rung(ringing.strokes)} of {ringing.notes.size} notes"
 }
 
+pub fn pounds(count: Int) -> Text { "{count.with_commas()} lb" }
+
+pub fn signed(count: Int, one: Str, many: Str) -> Text {
+  "{if count < 0 { "−" } else { "+" }}{count.abs().with_noun(one, many)}"
+}
+
 pub view Coins(count: Int) {
   <span class="coins">
     <Icon name={icons.coins}/>

@@ -1,0 +1,41 @@
+// Spending coins, and telling the player what came of it.
+import widgets/toasts
+import ../rules/building { Building }
+import ../rules/pitch { Pitch }
+import ../rules/streets { Street }
+import ../rules/tower { Quote }
+import ../rules/town { people_per_street }
+import ./ropes
+import ./saved
+
+// The bell that the foundry is showing. A B♭ makes a good first purchase in every town.
+pub var selected: Pitch = 22
+
+pub fn select(bell: Pitch) {
+  @selected = bell
+  ropes.pull(bell)
+}
+
+// The buttons are disabled for anything that would be refused, so a refusal means that this tab
+// hadn't yet heard of a change in another.
+fn explain_refusal() {
+  toasts.show("The game changed in another tab, so nothing was done.", kind: :warning)
+}
+
+pub fn order(quote: Quote) {
+  known_before = saved.game.streets_known
+  saved.order(quote) catch _ { return explain_refusal() }
+  if quote.job.new_bell() is some(bell) { select(bell) }
+
+  known = saved.game.streets_known
+  if known > known_before {
+    newcomers = (known - known_before) * people_per_street
+    toasts.show(
+      "It carries to {Street.all[known - 1].title}! {newcomers} more people have tunes for you."
+    )
+  }
+}
+
+pub fn build(building: Building) {
+  saved.build(building) catch _ { explain_refusal() }
+}

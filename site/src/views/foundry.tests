@@ -1,0 +1,81 @@
+import test_tabs { css, wait }
+import ../helpers { SilentSpeaker, bells_heard, open_game, score_in, text_of }
+import ../sound/speaker { Speaker }
+
+with test_tabs, Speaker = SilentSpeaker {}
+
+test "a new bell is paid for once, rung once, and fills in the requests" {
+  tab = open_game(coins: 200)
+  expect text_of(tab, ".foundry h2") == "The B♭5 bell 13 lb of bronze"
+  expect text_of(tab, "#order") == "Cast B♭5 52 coins"
+  tab.double_click(css("#order"))
+  expect text_of(tab, "#coins") == "148" and bells_heard() == [22]
+  expect text_of(tab, ".owned b") == "B♭5 | C6"
+  expect text_of(tab, ".covered")
+    == "13 of 20 notes | 17 of 22 notes | 20 of 20 notes Whole at last!"
+}
+
+test "recasting loses just what the quote showed" {
+  tab = open_game(coins: 0, hung: [19, 21])
+  tab.type("Job", "Recast G5 as B♭5")
+  expect text_of(tab, ".foundry dd") == "25 lb | 3 lb | 0 lb | 0 lb → 9 lb"
+  tab.click(css("#order"))
+  expect text_of(tab, "#yard") == "9 lb" and text_of(tab, ".owned b") == "A5 | B♭5 | C6"
+}
+
+test "bronze from a melted bell goes into the next one" {
+  tab = open_game(coins: 60, hung: [22])
+  expect tab.count(css("#order")) == 0
+  tab.type("Job", "Melt down B♭5")
+  expect text_of(tab, ".foundry dd") == "13 lb | 3 lb | 0 lb | 0 lb → 10 lb"
+  tab.double_click(css("#order"))
+  expect text_of(tab, "#yard") == "10 lb" and text_of(tab, ".owned b") == "C6"
+
+  wait(1s)
+  tab.click("G5")
+  expect text_of(tab, ".reach") == "Carries to Mill Lane, and earns 2 coins a note."
+  expect text_of(tab, ".foundry dd") == "15 lb | 10 lb → 0 lb"
+  tab.click(css("#order"))
+  expect text_of(tab, "header dd") == "0 | 0 lb | 0 of 36"
+  expect tab.is_visible("It carries to Mill Lane! 4 more people have tunes for you.")
+}
+
+test "the foundry says why it can't cast a bell" {
+  (hung, key, reason) = each(
+    (List<BronzePitch>(), "B♭5", "You need 17 more coins."),
+    ([22], "C5", "It takes a timber frame to bear this bell."),
+    ([21, 22], "B5", "Every hook is taken. Recast a bell, or build."),
+  )
+
+  tab = open_game(hung: hung)
+  tab.click(key)
+  expect text_of(tab, ".problem") == reason and tab.is_disabled(css("#order"))
+}
+
+test "a quote that another tab has made stale is refused" {
+  tab = open_game(coins: 100, hung: [19])
+  tab.type("Job", "Recast G5 as B♭5")
+  game = tab.stored(:local, "game") else panic("nothing was saved")
+  tab.store(
+    :local,
+    "game",
+    game.replace(`"bought": 25`, `"bought": 30, "yard": 5`),
+    is_heard: false,
+  )
+  tab.click(css("#order"))
+  expect tab.is_visible("The game changed in another tab, so nothing was done.")
+  expect text_of(tab, ".owned b") == "G5 | C6"
+  expect text_of(tab, ".foundry dd") == "25 lb | 3 lb | 0 lb | 5 lb → 14 lb"
+}
+
+test "a bell that's melted in the middle of a tune falls silent, and earns no more" {
+  tab = open_game(hung: [22])
+  tab.type("Job", "Melt down B♭5")
+  tab.click("Ring Olive's Rhyme for 60 coins")
+  wait(500ms)
+  tab.click(css("#order"))
+  wait(7s)
+  expect bells_heard().count(bell => bell == 22) == 1
+  expect score_in(tab, ".sky-score") == "ooo.o..o.oo.o.o.o.o."
+  expect text_of(tab, "header dd") == "57 | 10 lb | 0 of 36"
+}
