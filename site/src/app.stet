@@ -2,6 +2,7 @@
 // shows is in views/.
 import widgets/toasts
 import widgets/tooltips
+import ./scene/scene { Scene }
 import ./sound/speaker { BrowserSpeaker, Speaker }
 import ./state/ropes
 import ./views/foundry { Foundry }
@@ -19,7 +20,7 @@ view Page() {
   <div class="game dark">
     <TopBar/>
     <main>
-      <div class="stage"><SkyScore/></div>
+      <div class="stage"><Scene/><SkyScore/></div>
       <RequestBoard/>
       <Rack/>
       <Foundry/>

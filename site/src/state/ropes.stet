@@ -10,7 +10,7 @@ pub live is_muted = @muted.value
 pub fn toggle_sound() { @muted.set(not @is_muted) }
 
 // Each pull has a new number, so that a bell's swing starts again when it's struck twice.
-pub data Pull { key number: Int, bell: Pitch }
+pub data Pull { key number: Int, bell: Pitch, is_paid: Bool }
 
 // The latest pulls, for the picture to animate. Any earlier ones have come to rest.
 pub var pulls: List<Pull> = []
@@ -18,11 +18,11 @@ const pulls_kept = 14
 
 pub fn latest_pull(bell: Pitch) -> Int? { @pulls.last_where(it => it.bell == bell)?.number }
 
-pub fn pull(bell: Pitch) {
+pub fn pull(bell: Pitch, is_paid: Bool = false) {
   claim before Speaker.play(sounded) { last saved.owns(sounded) returned true }
 
   if not saved.owns(bell) { return }
   if not @is_muted { Speaker.play(bell) }
-  @pulls.push(Pull { number: (@pulls.last()?.number else 0) + 1, bell })
+  @pulls.push(Pull { number: (@pulls.last()?.number else 0) + 1, bell, is_paid })
   if @pulls.size > pulls_kept { _ = @pulls.remove(0) }
 }

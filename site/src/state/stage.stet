@@ -21,7 +21,7 @@ pub var recital: Recital? = none
 // Rings each note in its time, on the bells that are there at that moment.
 fn ring_through(take playing: Recital) -> Recital {
   for note in copy playing.ringing.notes {
-    if playing.ringing.ring_next(saved.bells) is some(bell) { ropes.pull(bell) }
+    if playing.ringing.ring_next(saved.bells) is some(bell) { ropes.pull(bell, is_paid: true) }
     @recital = playing
     await sleep(playing.person.tune.dance.tick * note.ticks)
   }

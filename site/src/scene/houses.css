@@ -1,0 +1,46 @@
+text { fill: #dcd8f2; font-size: 10.5px; text-anchor: middle; }
+.unknown text { fill: #a09fc8; }
+
+.paint-0 { --paint: #f0cf9e; --tiles: #b0523f; }
+.paint-1 { --paint: #e3a08f; --tiles: #6d3f55; }
+.paint-2 { --paint: #a9c7b4; --tiles: #96503f; }
+.paint-3 { --paint: #e6b86f; --tiles: #59507f; }
+.paint-4 { --paint: #b7b7e0; --tiles: #a8604a; }
+
+.wall, .roof, .window, .stone, .door { transition: fill 1.5s; }
+.wall { fill: #6c6799; }
+.roof { fill: #4f4272; }
+.door, .window { fill: #262447; }
+.stone { fill: #8981ae; }
+.tree { fill: #356064; }
+.pond { fill: #3b5486; }
+.sails { fill: #c4bad9; animation: turn 24s linear infinite; }
+
+.unknown :is(.wall, .roof, .stone, .tree, .sails) { fill: #474378; }
+.unknown :is(.door, .window, .pond) { fill: #383767; }
+
+.lit .wall { fill: var(--paint); }
+.lit .roof { fill: var(--tiles); }
+.lit .door { fill: #5e3a33; }
+.lit .window { fill: #fff8cf; }
+.glow { animation: kindle 1.5s; }
+
+.coin { fill: var(--gold); opacity: 0; animation: toss 0.9s ease-out; }
+.dancer { fill: #fff1d0; animation: dance 0.36s ease-in-out infinite alternate; }
+
+@keyframes turn { to { rotate: 1turn; } }
+@keyframes kindle { from { opacity: 0; } }
+@keyframes dance { to { translate: 0 -5px; } }
+
+@keyframes toss {
+  0%, 40% { opacity: 1; }
+  to { translate: -8px -22px; }
+}
+
+@media (prefers-reduced-motion: reduce) {
+  .sails, .coin, .dancer { animation: none; }
+}
+
+@container (width < 560px) {
+  text { font-size: 16px; }
+}

@@ -1,0 +1,31 @@
+import test_tabs { css, wait }
+import ../helpers { SilentSpeaker, open_game, text_of }
+import ../sound/speaker { Speaker }
+
+with test_tabs, Speaker = SilentSpeaker {}
+
+test "a street that's out of earshot names the bell that would reach it" {
+  tab = open_game(hung: [21], streets_known: 2)
+  expect tab.name_of(css(".scene"))
+    == "Your bicycle has 2 bells, heard in 2 of the town's 9 streets"
+  expect text_of(tab, ".street.mill text") == "Mill Lane"
+  expect text_of(tab, ".street.fish text") == "Fish Row · F♯5"
+}
+
+test "a house lights up when its owner hears their tune whole" {
+  tab = open_game(hung: [22, 19], streets_known: 2, delighted: [5])
+  tab.click("Ring Hugo's Polka for 135 coins")
+  expect tab.count(css(".lit")) == 1 and tab.count(css(".yard .dancer")) == 1
+  wait(7s)
+  expect tab.attribute(css(".mill .lit"), "transform") == "translate(-16 0)"
+  expect tab.attribute(css(".yard .lit"), "transform") == "translate(48 0)"
+}
+
+test "coins come from the streets that each stroke reaches, and only for a request" {
+  tab = open_game(hung: [22, 19], streets_known: 2)
+  tab.click("G5, yours")
+  expect tab.count(css(".coin")) == 0
+  tab.click("Ring Hugo's Polka for 135 coins")
+  wait(1400ms)
+  expect ["yard", "mill", "fish"].map(street => tab.count(css(".{street} .coin"))) == [7, 2, 0]
+}
