@@ -25,6 +25,8 @@
   --night: #171a45;
 }
 
+h2, h3 { font-family: var(--font-heading); letter-spacing: 0; }
+
 .game { display: grid; gap: 12px; max-width: 1400px; margin: 0 auto; padding: 12px 20px 24px; }
 .game > main { display: grid; grid-template-columns: minmax(0, 1fr) 384px; gap: 12px 16px; }
 

@@ -1,6 +1,7 @@
 // The town at dusk, with the player's bells on the left and the streets climbing away from them.
 import ../rules/streets { Street, reach }
 import ../state/saved
+import ./buildings { BellTower }
 import ./houses { StreetScene }
 
 live description = "Your {saved.tower.building.title} has "
@@ -20,6 +21,7 @@ pub view Scene() {
     for street in [Street.mill, :weavers, :abbey] { <StreetScene street={street}/> }
     <path class="near" d="M0 370 C200 366 500 378 840 372 V400 H0z"/>
     for street in [Street.yard, :fish, :orchard] { <StreetScene street={street}/> }
+    <BellTower/>
   </svg>
 }
 

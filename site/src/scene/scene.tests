@@ -29,3 +29,12 @@ test "coins come from the streets that each stroke reaches, and only for a reque
   wait(1400ms)
   expect ["yard", "mill", "fish"].map(street => tab.count(css(".{street} .coin"))) == [7, 2, 0]
 }
+
+test "the building shows each bell that's owned, and swings the one that's struck" {
+  tab = open_game(building: :handcart, hung: [20, 15, 22])
+  expect tab.count(css(".building.handcart .bronze")) == 3 and tab.count(css(".building .tin")) == 1
+  tab.click("A♭5, yours")
+
+  // It's the second deepest, so it has the second of the four hooks.
+  expect tab.attribute(css(".hanging:has(.struck)"), "transform") == "translate(-16.5 -118)"
+}

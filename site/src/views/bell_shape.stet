@@ -7,9 +7,9 @@ pub view BellShape(bell: Pitch, is_owned: Bool = true) {
 
   <g key={@pull else 0} class="bell" class.struck={@pull is not none} class.unowned={not is_owned}>
     if bell == bicycle_bell {
-      <path class="lever" d="M0 0 V6 M0 15 V19 M5 16 l6 3"/>
-      <path class="tin" d="M-9 15 a9 9.5 0 0 1 18 0 z"/>
-      <path class="shine" d="M-5.5 12.5 q0.5 -3.5 4 -4.5"/>
+      <path class="lever" d="M0 4.5 V6 M-2 17 v3 h4 v-3 M7 16.5 l6 1.5 l1 -2"/>
+      <path class="tin" d="M-10 14 a10 8.5 0 0 1 20 0z M-9.5 14.8 h19 q-1 3 -5 3 h-9 q-4 0 -5 -3z"/>
+      <path class="shine" d="M-6.5 12 q1 -3 4.5 -4"/>
     } else {
       <circle class="clapper" cy="19" r="1.9"/>
       <path
