@@ -9,22 +9,26 @@ import ./views/foundry { Foundry }
 import ./views/rack { Rack }
 import ./views/request_board { RequestBoard }
 import ./views/sky_score { SkyScore }
-import ./views/top_bar { TopBar }
+import ./views/top_bar { Overlay, TopBar }
+import ./views/tune_book { TuneBook }
 
 with Speaker = BrowserSpeaker {}
 
 // No handler, action or task can go round `pull`, which sounds only bells that the player owns.
 claim never uses Speaker.play except [ropes.pull]
 
+var overlay: Overlay? = none
+
 view Page() {
   <div class="game dark">
-    <TopBar/>
+    <TopBar on.open={@overlay = value}/>
     <main>
       <div class="stage"><Scene/><SkyScore/></div>
       <RequestBoard/>
       <Rack/>
       <Foundry/>
     </main>
+    if @overlay == :tune_book { <TuneBook on.close={@overlay = none}/> }
     <toasts.ToastList/>
     <tooltips.Tooltips/>
   </div>

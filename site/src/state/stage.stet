@@ -1,32 +1,34 @@
 // The tune that's being rung, or that was rung last.
-import ../rules/fees { Occasion, fee, is_whole }
+import ../rules/fees { fee, is_whole }
 import ../rules/game { Performance }
 import ../rules/requests { Request }
 import ../rules/ringer { Ringing }
-import ../rules/town { Person }
+import ../rules/town { Person, PersonId }
 import ./ropes
 import ./saved
 
-pub type Outcome = ringing | paid(coins: Int, is_first_whole: Bool) | overtaken
+pub type Outcome = ringing | paid(coins: Int, is_first_whole: Bool) | overtaken | practiced
 
-pub data Recital {
-  person: Person,
-  occasion: Occasion,
-  ringing: Ringing,
-  outcome: Outcome = :ringing,
-}
+pub data Recital { person: Person, ringing: Ringing, outcome: Outcome = :ringing }
 
 pub var recital: Recital? = none
 
+// How many notes of this person's tune have gone by, if it's being rung now.
+pub fn progress_of(id: PersonId) -> Int? {
+  current = try @recital
+  if current.person.id != id or current.outcome != :ringing { return none }
+  current.ringing.strokes.size
+}
+
 // Rings each note in its time, on the bells that are there at that moment.
-fn ring_through(take playing: Recital) -> Recital {
-  for note in copy playing.ringing.notes {
-    if playing.ringing.ring_next(saved.bells) is some(bell) { ropes.pull(bell, is_paid: true) }
-    @recital = playing
-    await sleep(playing.person.tune.dance.tick * note.ticks)
+fn ring_through(person: Person, take ringing: Ringing, is_paid: Bool) -> Ringing {
+  for note in person.tune.notes {
+    if ringing.ring_next(saved.bells) is some(bell) { ropes.pull(bell, is_paid: is_paid) }
+    @recital = Recital { person, ringing }
+    await sleep(person.tune.dance.tick * note.ticks)
   }
 
-  playing
+  ringing
 }
 
 // Another tab may have rung the same day meanwhile, and then it has had the fee.
@@ -40,11 +42,16 @@ fn collect_fee(performance: Performance) -> Outcome {
 pub action perform(request: Request) {
   skip if running
 
+  practice.stop()
   begun = saved.game.begin(request, saved.people)
   person = saved.people[request.person]
-  rung = await ring_through(Recital { person, occasion: request.occasion, ringing: begun.ringing })
-  @recital = Recital {
-    ..rung,
-    outcome: collect_fee(Performance { ..begun, ringing: rung.ringing }),
-  }
+  ringing = await ring_through(person, begun.ringing, is_paid: true)
+  @recital = Recital { person, ringing, outcome: collect_fee(Performance { ..begun, ringing }) }
+}
+
+pub action practice(person: Person) {
+  restart if running
+
+  ringing = await ring_through(person, Ringing(person.tune.notes, saved.bells), is_paid: false)
+  @recital = Recital { person, ringing, outcome: :practiced }
 }

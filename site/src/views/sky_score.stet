@@ -23,6 +23,7 @@ fn outcome_text(recital: Recital) -> Text {
       earned = "{notes_text(recital.ringing)} rang, for {coins.with_commas()} coins."
       if is_first_whole { "{earned} {recital.person.name} lights a lamp for you!" } else { earned }
     }
+    :practiced => "{notes_text(recital.ringing)} rang. It was only practice."
     :overtaken => "The game moved on in another tab, so there's no fee for this one."
   }
 }

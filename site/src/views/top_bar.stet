@@ -5,7 +5,9 @@ import ../state/ropes
 import ../state/saved
 import ./words { pounds }
 
-pub view TopBar() {
+pub type Overlay = | tune_book
+
+pub view TopBar(on.open: Overlay) {
   <header>
     <h1><Icon name={icons.bell_ring}/>"A Tower of Bells"</h1>
     <dl>
@@ -18,6 +20,9 @@ pub view TopBar() {
       </div>
     </dl>
     <div class="tools">
+      <button class="small book" on.click={on.open(:tune_book)}>
+        <Icon name={icons.book_open}/>"Tune book"
+      </button>
       <Tool label={if ropes.is_muted { "Unmute" } else { "Mute" }} on.press={ropes.toggle_sound()}>
         <Icon name={if ropes.is_muted { icons.volume_x } else { icons.volume_2 }}/>
       </Tool>

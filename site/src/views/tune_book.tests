@@ -1,0 +1,36 @@
+import test_tabs { css, wait }
+import ../helpers { SilentSpeaker, bells_heard, open_game, text_of }
+import ../sound/speaker { Speaker }
+
+with test_tabs, Speaker = SilentSpeaker {}
+
+test "the book lists the unheard tunes first, with their gaps and the bells that they lack" {
+  tab = open_game(hung: [22], delighted: [0])
+  tab.click("Tune book")
+  expect text_of(tab, ".tune-title")
+    == "Hugo's Polka | Mabel's Waltz | Juno's Polka | Olive's Rhyme"
+  expect text_of(tab, ".gaps") == "5 | 6 | 7 | 0"
+  expect text_of(tab, ".lacking:not(:empty)") == "G5 | A5 | A♭5"
+  expect text_of(tab, ".summary")
+    == "Your bells can ring 1 of these 4 tunes whole. Deeper bells would bring in 32 more."
+}
+
+test "practice is heard, but earns nothing and lights no lamp" {
+  tab = open_game(hung: [22])
+  tab.click("Tune book")
+  tab.click("Practice Olive's Rhyme")
+  wait(7s)
+  tab.click("Close")
+  expect bells_heard().size == 20 and tab.count(css(".coin")) == 0
+  expect text_of(tab, "header dd") == "35 | 0 lb | 0 of 36"
+}
+
+test "a request cuts practice short" {
+  tab = open_game()
+  tab.click("Tune book")
+  tab.click("Practice Olive's Rhyme")
+  tab.press("escape")
+  tab.click("Ring Juno's Polka for 16 coins")
+  wait(7s)
+  expect bells_heard().size == 1 + 8 and text_of(tab, ".sky-score h2") == "Juno's Polka"
+}
