@@ -1,7 +1,6 @@
-import ./fees { fee, is_whole }
 import ./game { Game }
+import ./offers { ringers_choice }
 import ./pitch { Pitch }
-import ./ringer { rehearse }
 import ./town { townspeople }
 import ./tune { Tune }
 
@@ -41,14 +40,9 @@ fn follow_advice(edit game: Game, people: [Person]) {
   }
 }
 
-// Takes a request that would delight someone, or else the one that pays best.
 fn ring_for_a_day(edit game: Game, people: [Person]) {
   bells = game.tower.bells()
-  request = game.requests.max_by(request => {
-    strokes = rehearse(people[request.person].tune.notes, bells).strokes
-    (is_whole(strokes) and not game.delighted.has(request.person), fee(strokes, request.occasion))
-  })
-
+  request = ringers_choice(game, people)
   var performance = game.begin(request else panic("nobody asked"), people)
   while not performance.ringing.is_over() { _ = performance.ringing.ring_next(bells) }
   game.settle(performance, people)

@@ -15,3 +15,8 @@ pub fn offers(game: Game, people: [Person]) -> List<Offer> {
     Offer { request, person, ringing, fee: fee(ringing.strokes, request.occasion), would_delight }
   })
 }
+
+// Left alone, the ringer takes a request that would delight someone, or else the best fee.
+pub fn ringers_choice(game: Game, people: [Person]) -> Request? {
+  offers(game, people).max_by(offer => (offer.would_delight, offer.fee))?.request
+}

@@ -1,6 +1,7 @@
 // The tune that's being rung, or that was rung last.
 import ../rules/fees { fee, is_whole }
 import ../rules/game { Performance }
+import ../rules/offers { ringers_choice }
 import ../rules/requests { Request }
 import ../rules/ringer { Ringing }
 import ../rules/town { Person, PersonId }
@@ -54,4 +55,15 @@ pub action practice(person: Person) {
 
   ringing = await ring_through(person, Ringing(person.tune.notes, saved.bells), is_paid: false)
   @recital = Recital { person, ringing, outcome: :practiced }
+}
+
+pub var is_automatic = false
+
+pub fn set_automatic(is_on: Bool) { @is_automatic = is_on }
+
+task carry_on {
+  run while @is_automatic and not perform.running and not practice.running
+
+  await sleep(1500ms)
+  perform(ringers_choice(saved.game, saved.people) else return)
 }

@@ -1,6 +1,7 @@
 .requests { display: flex; flex-direction: column; gap: 8px; min-width: 0; }
-h2 { display: flex; justify-content: space-between; align-items: baseline; margin: 0 2px; font-size: 1.25rem; }
-h2 small { font: 0.85rem var(--font-sans); color: var(--muted-foreground); }
+header { display: flex; justify-content: space-between; align-items: center; margin: 0 2px; }
+h2 { margin: 0; font-size: 1.25rem; }
+label { margin: 0; font-size: 0.85rem; }
 ul { display: grid; flex: 1; gap: 8px; margin: 0; padding: 0; list-style: none; }
 
 .request {

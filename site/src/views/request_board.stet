@@ -8,7 +8,18 @@ import ./words { Coins, notes_text }
 
 pub view RequestBoard() {
   <section class="requests" aria-label="Today's requests">
-    <h2>"Day {saved.game.day}" <small>"Ring one of today's requests"</small></h2>
+    <header>
+      <h2>"Requests, day {saved.game.day}"</h2>
+      <label data-tip="The ringer takes the best request each day">
+        <input
+          type="checkbox"
+          role="switch"
+          checked={stage.is_automatic}
+          on.change={stage.set_automatic(checked)}
+        />
+        "Keep ringing"
+      </label>
+    </header>
     <ul>
       for i, offer in offers(saved.game, saved.people) key i { <RequestCard offer={offer}/> }
     </ul>
@@ -34,7 +45,7 @@ view RequestCard(offer: Offer) {
       aria-disabled={stage.perform.running}
       on.click={stage.perform(offer.request)}
     >
-      "Ring " <Coins count={offer.fee}/>
+      if @is_playing { "Ringing…" } else { "Ring " <Coins count={offer.fee}/> }
     </button>
     <Score ringing={offer.ringing}/>
     <p class="covered">

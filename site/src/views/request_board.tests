@@ -31,7 +31,7 @@ test "a request is rung note by note, and then paid" {
   expect score_in(tab, ".sky-score") == ".oo.o..o...oo.o..o.."
   expect text_of(tab, ".outcome") == "8 of 20 notes rang, for 16 coins."
   tab.reload()
-  expect text_of(tab, "#coins") == "51" and tab.has_text(css(".requests h2"), "Day 2")
+  expect text_of(tab, "#coins") == "51" and text_of(tab, ".requests h2") == "Requests, day 2"
 }
 
 test "a whole tune earns the higher rate, and delights its owner" {
@@ -70,4 +70,22 @@ test "two tabs that ring the same day are paid once" {
   wait(10s)
   expect text_of(first, "#coins") == "51" and text_of(second, "#coins") == "51"
   expect second.has_text(css(".outcome"), "no fee")
+}
+
+test "left alone, the ringer takes the best fee each day, and finishes a tune when told to stop" {
+  tab = open_game()
+  tab.click("Keep ringing")
+  wait(2s)
+  expect text_of(tab, ".sky-score h2") == "Olive's Rhyme"
+  wait(9s)
+  tab.click("Keep ringing")
+  wait(1m)
+  expect text_of(tab, ".requests h2") == "Requests, day 3"
+}
+
+test "the ringer would rather light a lamp than earn more" {
+  tab = open_game(hung: [22, 19], delighted: [3])
+  tab.click("Keep ringing")
+  wait(2s)
+  expect text_of(tab, ".sky-score h2") == "Olive's Rhyme"
 }
