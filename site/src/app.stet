@@ -1,10 +1,12 @@
 // A Tower of Bells. The rules are in rules/, what the page remembers is in state/, and what it
 // shows is in views/.
+import widgets/dialog
 import widgets/toasts
 import widgets/tooltips
 import ./scene/scene { Scene }
 import ./sound/speaker { BrowserSpeaker, Speaker }
 import ./state/ropes
+import ./state/saved
 import ./views/foundry { Foundry }
 import ./views/rack { Rack }
 import ./views/request_board { RequestBoard }
@@ -16,6 +18,9 @@ with Speaker = BrowserSpeaker {}
 
 // No handler, action or task can go round `pull`, which sounds only bells that the player owns.
 claim never uses Speaker.play except [ropes.pull]
+
+// A game is never thrown away without asking.
+claim before saved.move_to_new_town() { dialog.confirm returned true }
 
 var overlay: Overlay? = none
 
@@ -29,6 +34,7 @@ view Page() {
       <Foundry/>
     </main>
     if @overlay == :tune_book { <TuneBook on.close={@overlay = none}/> }
+    <dialog.ConfirmDialog/>
     <toasts.ToastList/>
     <tooltips.Tooltips/>
   </div>

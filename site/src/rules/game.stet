@@ -22,6 +22,8 @@ pub type Game {
   pub readonly requests: List<Request> = [],
   // The people who have heard their tune with no note missing.
   pub readonly delighted: Set<PersonId> = Set(),
+  // The day on which the last of them did.
+  pub readonly won_on: Int? = none,
 }
 
 pub Game is Json
@@ -35,7 +37,7 @@ pub fn Game.new(seed: Int, people: [Person]) -> Game {
 
 pub fn Game.people_known(self) -> Size { @streets_known * people_per_street }
 
-pub fn Game.is_won(self) -> Bool { @delighted.size == population }
+pub fn Game.is_won(self) -> Bool { @won_on is not none }
 
 fn Game.deal_requests(edit self, people: [Person]) {
   var rng = random.stream(@seed, @day)
@@ -86,6 +88,7 @@ pub fn Game.settle(edit self, performance: Performance, people: [Person]) {
   strokes = performance.ringing.strokes
   @coins += fee(strokes, performance.request.occasion)
   if is_whole(strokes) { @delighted.add(performance.request.person) }
+  if @delighted.size == population and not @is_won() { @won_on = @day }
   @day += 1
   @deal_requests(people)
 }

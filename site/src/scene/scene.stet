@@ -2,6 +2,7 @@
 import ../rules/streets { Street, reach }
 import ../state/saved
 import ./buildings { BellTower }
+import ./fireworks { Fireworks }
 import ./houses { StreetScene }
 
 live description = "Your {saved.tower.building.title} has "
@@ -11,6 +12,7 @@ live description = "Your {saved.tower.building.title} has "
 pub view Scene() {
   <svg class="scene" viewBox="0 0 840 400" role="img" aria-label={@description}>
     <Sky/>
+    if saved.game.is_won() { <Fireworks/> }
     <path class="mountains" d="M0 262 q60 -42 130 -20 t150 -12 t170 -2 t170 -14 t220 -14 V400 H0z"/>
     <path
       class="far"

@@ -26,6 +26,8 @@ pub live people = townspeople(@town_seed)
 pub live known_people: List<Person> = @people[..@known_count]
 pub live bells = @tower.bells()
 
+pub fn move_to_new_town() { @slot.set(new_game()) }
+
 pub fn owns(bell: Pitch) -> Bool { @game.tower.owns(bell) }
 
 pub fn order(quote: Quote) { @slot.change(it => it.order(quote)) }

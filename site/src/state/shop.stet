@@ -8,8 +8,11 @@ import ../rules/town { people_per_street }
 import ./ropes
 import ./saved
 
-// The bell that the foundry is showing. A B♭ makes a good first purchase in every town.
-pub var selected: Pitch = 22
+// A B♭ makes one tune whole in every town.
+pub const first_purchase = 22
+
+// The bell that the foundry is showing.
+pub var selected: Pitch = first_purchase
 
 pub fn select(bell: Pitch) {
   @selected = bell

@@ -2,6 +2,7 @@
 import ../rules/fees { fee, is_whole }
 import ../rules/game { Performance }
 import ../rules/offers { ringers_choice }
+import ../rules/pitch { is_natural }
 import ../rules/requests { Request }
 import ../rules/ringer { Ringing }
 import ../rules/town { Person, PersonId }
@@ -44,17 +45,35 @@ pub action perform(request: Request) {
   skip if running
 
   practice.stop()
+  celebrate.stop()
   begun = saved.game.begin(request, saved.people)
   person = saved.people[request.person]
   ringing = await ring_through(person, begun.ringing, is_paid: true)
   @recital = Recital { person, ringing, outcome: collect_fee(Performance { ..begun, ringing }) }
+  if saved.game.won_on == begun.day { celebrate() }
 }
 
 pub action practice(person: Person) {
   restart if running
 
+  celebrate.stop()
   ringing = await ring_through(person, Ringing(person.tune.notes, saved.bells), is_paid: false)
   @recital = Recital { person, ringing, outcome: :practiced }
+}
+
+// Clears the sky for the good news, and rings down the scale as a church does for a festival.
+action celebrate() {
+  skip if running
+
+  @is_automatic = false
+  @recital = none
+  for _ in 0..3 {
+    await sleep(600ms)
+    for bell in saved.bells.filter(it => is_natural(it)).reversed() {
+      ropes.pull(bell)
+      await sleep(220ms)
+    }
+  }
 }
 
 pub var is_automatic = false
@@ -66,4 +85,12 @@ task carry_on {
 
   await sleep(1500ms)
   perform(ringers_choice(saved.game, saved.people) else return)
+}
+
+pub fn clear() {
+  perform.stop()
+  practice.stop()
+  celebrate.stop()
+  @is_automatic = false
+  @recital = none
 }

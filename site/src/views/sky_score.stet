@@ -1,9 +1,10 @@
 // The tune that's being rung, written across the sky, with the ringer's key and what it earned.
 import ../rules/pitch { letter }
+import ../rules/town { population }
 import ../state/saved
 import ../state/stage { Recital }
 import ./score { Score }
-import ./words { notes_text }
+import ./words { notes_text, pounds }
 
 fn key_text(keynote: Int, shift: Int) -> Text {
   if shift == 0 { return "in its own key of {letter(keynote)}" }
@@ -47,11 +48,18 @@ view NowRinging(recital: Recital) {
 }
 
 view Welcome() {
-  if saved.game.day == 1 {
+  if saved.game.won_on is some(day) {
+    <h2>"Every lamp in town is lit"</h2>
+    <p class="welcome">
+      "By day {day}, all {population} townspeople had heard their tunes whole. "
+      "You've bought {pounds(saved.tower.bought)} of bronze, and lost {pounds(saved.tower.lost)} in the furnace. "
+      "Ring on for as long as you like, or try to be quicker in a new town."
+    </p>
+  } else if saved.game.day == 1 {
     <h2>"One bicycle bell, and a town full of tunes"</h2>
     <p class="welcome">
       "Turn your sound on, and ring a request. The notes that you don't own will be silent. "
-      "Spend the fee on bells, until all 36 townspeople have heard their tunes whole."
+      "Spend the fee on bells, until all {population} townspeople have heard their tunes whole."
     </p>
   } else {
     <h2>"Welcome back"</h2>

@@ -1,11 +1,30 @@
 // The title, and the figures that the player keeps an eye on.
 import icons { Icon }
+import widgets/dialog
 import ../rules/town { population }
 import ../state/ropes
 import ../state/saved
+import ../state/shop
+import ../state/stage
 import ./words { pounds }
 
 pub type Overlay = | tune_book
+
+action start_over() {
+  skip if running
+
+  detail = "You'll leave your bells and coins behind, and meet new people with new tunes."
+  if await dialog.confirm(
+    "Start over in a new town?",
+    detail: detail,
+    accept: "Start over",
+    is_destructive: true,
+  ) {
+    stage.clear()
+    saved.move_to_new_town()
+    shop.select(shop.first_purchase)
+  }
+}
 
 pub view TopBar(on.open: Overlay) {
   <header>
@@ -26,6 +45,7 @@ pub view TopBar(on.open: Overlay) {
       <Tool label={if ropes.is_muted { "Unmute" } else { "Mute" }} on.press={ropes.toggle_sound()}>
         <Icon name={if ropes.is_muted { icons.volume_x } else { icons.volume_2 }}/>
       </Tool>
+      <Tool label="New town" on.press={start_over()}><Icon name={icons.rotate_ccw}/></Tool>
     </div>
   </header>
 }

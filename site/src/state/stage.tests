@@ -1,0 +1,38 @@
+import test_tabs { css, wait }
+import ../helpers { SilentSpeaker, bells_heard, open_game, text_of }
+import ../sound/speaker { Speaker }
+
+with test_tabs, Speaker = SilentSpeaker {}
+
+test "lighting the last lamp brings fireworks and one peal, and the game goes on" {
+  tab = open_game(hung: [19, 22], streets_known: 9, delighted: List.filled_by(35, i => i + 1))
+  expect tab.count(css(".burst")) == 0
+  tab.click("Keep ringing")
+  wait(1m)
+  expect text_of(tab, ".sky-score h2") == "Every lamp in town is lit"
+    and tab.count(css(".burst")) == 6
+  expect tab.has_text(css(".welcome"), "You've bought 38 lb of bronze, and lost 0 lb")
+  expect bells_heard()[20..] == [24, 19, 24, 19, 24, 19] and not tab.is_checked("Keep ringing")
+
+  tab.click(css(".wedding button"))
+  wait(1m)
+  expect tab.has_text(css(".outcome"), "notes rang")
+  tab.reload()
+  expect tab.has_text(css(".welcome"), "By day 1, all 36")
+}
+
+test "a new town asks first, and then stops the tune that's being rung" {
+  tab = open_game(coins: 500, hung: [22])
+  tab.click("New town")
+  tab.click("Cancel")
+  expect text_of(tab, "#coins") == "500"
+
+  tab.click("Ring Olive's Rhyme for 60 coins")
+  tab.click("Keep ringing")
+  tab.click("New town")
+  tab.click("Start over")
+  heard_so_far = bells_heard()
+  wait(1m)
+  expect bells_heard() == heard_so_far
+  expect text_of(tab, "header dd") == "35 | 0 lb | 0 of 36" and text_of(tab, ".owned b") == "C6"
+}
