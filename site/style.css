@@ -16,6 +16,9 @@
   --border: #33365c;
   --primary: #f0bd5a;
   --primary-text: #f6c865;
+  --destructive: #ffa694;
+  --destructive-foreground: #2b0d07;
+  --selected: #2e3156;
   --sidebar: #1c1e3b;
   --primary-foreground: #271a05;
   --gold: #f6c865;

@@ -1,13 +1,16 @@
 // A Tower of Bells. The rules are in rules/, what the page remembers is in state/, and what it
 // shows is in views/.
 import widgets/dialog
+import widgets/shortcuts
 import widgets/toasts
 import widgets/tooltips
 import ./scene/scene { Scene }
 import ./sound/speaker { BrowserSpeaker, Speaker }
 import ./state/ropes
 import ./state/saved
+import ./state/stage
 import ./views/foundry { Foundry }
+import ./views/help { Help, Shortcut, commands }
 import ./views/rack { Rack }
 import ./views/request_board { RequestBoard }
 import ./views/sky_score { SkyScore }
@@ -23,9 +26,23 @@ claim never uses Speaker.play except [ropes.pull]
 claim before saved.move_to_new_town() { dialog.confirm returned true }
 
 var overlay: Overlay? = none
+var listener = shortcuts.Listener()
+
+fn run(shortcut: Shortcut) {
+  match shortcut {
+    :ring(position) => stage.perform(saved.game.requests.get(position) else return)
+    :keep_ringing => stage.set_automatic(not stage.is_automatic)
+    :tune_book => @overlay = :tune_book
+    :mute => ropes.toggle_sound()
+    :help => @overlay = :help
+  }
+}
 
 view Page() {
-  <div class="game dark">
+  <div
+    class="game dark"
+    on.keydown={if @listener.press(event, commands) is some(shortcut) { run(shortcut) }}
+  >
     <TopBar on.open={@overlay = value}/>
     <main>
       <div class="stage"><Scene/><SkyScore/></div>
@@ -34,6 +51,7 @@ view Page() {
       <Foundry/>
     </main>
     if @overlay == :tune_book { <TuneBook on.close={@overlay = none}/> }
+    if @overlay == :help { <Help on.close={@overlay = none}/> }
     <dialog.ConfirmDialog/>
     <toasts.ToastList/>
     <tooltips.Tooltips/>

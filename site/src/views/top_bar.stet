@@ -8,7 +8,7 @@ import ../state/shop
 import ../state/stage
 import ./words { pounds }
 
-pub type Overlay = | tune_book
+pub type Overlay = tune_book | help
 
 action start_over() {
   skip if running
@@ -45,6 +45,7 @@ pub view TopBar(on.open: Overlay) {
       <Tool label={if ropes.is_muted { "Unmute" } else { "Mute" }} on.press={ropes.toggle_sound()}>
         <Icon name={if ropes.is_muted { icons.volume_x } else { icons.volume_2 }}/>
       </Tool>
+      <Tool label="Help" on.press={on.open(:help)}><Icon name={icons.circle_question_mark}/></Tool>
       <Tool label="New town" on.press={start_over()}><Icon name={icons.rotate_ccw}/></Tool>
     </div>
   </header>
