@@ -3,7 +3,9 @@
 @palette { color: #e9b44c }
 
 /* It's always dusk in the town, so the page is always dark. Each view's own styles are beside it. */
-:root, .game {
+html, body { background: #12132a; }
+
+.game.dark {
   --font-heading: "Iowan Old Style", "Palatino Linotype", Palatino, Georgia, "Liberation Serif", serif;
   --background: #12132a;
   --foreground: #f4efe4;
@@ -15,11 +17,6 @@
   --muted-foreground: #aeadcc;
   --border: #33365c;
   --primary: #f0bd5a;
-  --primary-text: #f6c865;
-  --destructive: #ffa694;
-  --destructive-foreground: #2b0d07;
-  --selected: #2e3156;
-  --sidebar: #1c1e3b;
   --primary-foreground: #271a05;
   --gold: #f6c865;
   --gap-color: #a9a8d8;
