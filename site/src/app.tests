@@ -15,3 +15,20 @@ test "a tune plays through the browser's own speaker" {
   wait(7s)
   expect text_of(tab, "#coins") == "95"
 }
+
+test "the page fits a phone and a tablet" {
+  tab = open_game(coins: 12_345, building: :belfry, hung: [5, 12, 17, 19, 22], streets_known: 7)
+  tab.resize(each(360, 800), 800)
+  expect not tab.overflows_horizontally(css("html"))
+}
+
+test "a save that can't be read gives a new game" {
+  tab = open_game(coins: -5)
+  expect text_of(tab, "#coins") == "35" and tab.count(css(".request")) == 3
+}
+
+test "random clicking breaks nothing" {
+  set_time_limit(120s)
+  open_game(coins: 20_000, building: :frame, hung: [17, 20, 22], streets_known: 3)
+    .run_random_steps(60)
+}

@@ -5,6 +5,7 @@
 //   1 Juno's Polka, in B♭    0 4 4 0 4 0 2 4 2 2       0 4 4 0 4 0 2 4 2 0
 //   2 Mabel's Waltz, in A♭   0 3 0 0 3 0 0 3 0         0 3 0 0 3 0 3 0 0
 //   3 Hugo's Polka, in F♯    2 0 2 0 2 -3 -3 0 2 0 2   2 0 2 0 2 -3 -3 2 0 -3 0
+//   4 Otto's Rhyme, in E     3 3 0 2 3 3 2 2           3 3 0 2 3 2 0 0
 import json
 import test_tabs { BrowserTab, css, open_blank_tab }
 import ./rules/building { Building }

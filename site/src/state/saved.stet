@@ -20,6 +20,7 @@ pub live game = @slot.value
 // after every fee.
 live town_seed = @game.seed
 live known_count = @game.people_known()
+pub live streets_known = @game.streets_known
 pub live tower = @game.tower
 
 pub live people = townspeople(@town_seed)

@@ -27,8 +27,8 @@ pub view Help(on.close) {
     </p>
     <p>
       <strong>"Buy the bells that unlock the most. "</strong>
-      "Each key shows how many more tunes its bell would make whole, or else how many notes (♪) it "
-      "would fill in. Hooks are few, so choose well."
+      "Each key shows how many more tunes its bell would make whole, or else that it reaches a new "
+      "street, or how many notes (♪) it would fill in. Hooks are few, so choose well."
     </p>
     <p>
       <strong>"Go deeper. "</strong>

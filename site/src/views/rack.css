@@ -38,14 +38,16 @@ h2 small { margin-left: 6px; }
 }
 
 .natural { grid-row: 2; background: #292c50; }
-.locked { opacity: 0.5; }
+.locked { opacity: 0.6; }
 .owned { background: linear-gradient(#54402f, #33293a); color: #ffe7ae; }
 .bell-key:hover { border-color: #8384b4; }
 .bell-key[aria-pressed="true"] { border-color: var(--gold); box-shadow: 0 0 0 1px var(--gold); opacity: 1; }
 .bell-key > svg { width: 42px; max-width: 90%; height: 40px; overflow: visible; }
 b { font-size: 0.85rem; line-height: 1.2; color: var(--foreground); }
-.hint { display: flex; align-items: center; height: 16px; font-size: 0.68rem; white-space: nowrap; }
+.hint { display: grid; grid-template-rows: 16px 16px; place-items: center; font-size: 0.68rem; white-space: nowrap; }
 .unlocks { padding: 0 3px; border-radius: 5px; background: var(--better); color: #0c2a19; font-weight: 600; line-height: 15px; letter-spacing: -0.03em; }
+.farther { background: #a9c8ff; }
+.price :global(svg) { width: 10px; height: 10px; }
 
 @media (width < 760px) {
   .rack { padding-inline: 6px; }

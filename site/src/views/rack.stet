@@ -2,6 +2,7 @@
 import icons { Icon }
 import ../rules/advice { gain }
 import ../rules/pitch { BronzePitch, Pitch, bicycle_bell, is_natural, note_name }
+import ../rules/streets { reach }
 import ../state/saved
 import ../state/shop
 import ./bell_shape { BellShape }
@@ -63,6 +64,7 @@ view Key(bell: Pitch) {
     class.locked={bell < saved.tower.building.deepest}
     style.grid-column-start={@column}
     aria-label="{note_name(bell)}{if @is_owned { ", yours" } else { "" }}"
+    aria-describedby="hint-{bell}"
     aria-pressed={shop.selected == bell}
     on.click={shop.select(bell)}
   >
@@ -72,9 +74,10 @@ view Key(bell: Pitch) {
       </g>
     </svg>
     <b>{note_name(bell)}</b>
-    <span class="hint">
+    <span class="hint" id="hint-{bell}">
       if not @is_owned and BronzePitch.of(bell) is some(wanted) {
-        <Hint bell={wanted}/>
+        <span class="price"><Coins count={saved.tower.quote(:cast(wanted)).price()}/></span>
+        <span class="benefit"><Benefit bell={wanted}/></span>
       } else {
         "yours"
       }
@@ -82,13 +85,17 @@ view Key(bell: Pitch) {
   </button>
 }
 
-view Hint(bell: BronzePitch) {
+// There's room on a key for only the best thing that its bell would do.
+view Benefit(bell: BronzePitch) {
   if bell < saved.tower.building.deepest {
     <Icon name={icons.lock}/>
+    <span class="sr-only">"too heavy"</span>
   } else {
     more = gain(saved.known_people, saved.bells, :cast(bell))
     if more.whole_tunes > 0 {
       <span class="unlocks">{signed(more.whole_tunes, "tune", "tunes")}</span>
+    } else if reach(bell) > saved.streets_known {
+      <span class="unlocks farther">"+street"</span>
     } else if more.notes > 0 {
       "+{more.notes} ♪"
     }

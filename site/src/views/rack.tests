@@ -4,12 +4,24 @@ import ../sound/speaker { Speaker }
 
 with test_tabs, Speaker = SilentSpeaker {}
 
-test "each key says what its bell would unlock" {
+test "each key says what its bell would cost and unlock" {
   tab = open_game()
+  expect tab.texts(css(".bell-key:not(.locked)")) == [
+    "G5 100 coins +street",
+    "A♭5 80 coins +street",
+    "A5 64 coins +1 tune",
+    "B♭5 52 coins +1 tune",
+    "B5 40 coins",
+    "C6 yours",
+  ]
+  expect tab.texts(css(".price"))[0] == "8,192 coins"
+}
 
-  // A fourth adds Hugo's five low notes, and a major third adds Juno's seven keynotes.
-  expect text_of(tab, ".bell-key:not(.locked)")
-    == "G5 +5 ♪ | A♭5 +7 ♪ | A5 +1 tune | B♭5 +1 tune | B5 | C6 yours"
+test "a bell that finishes no tune and reaches no new street shows the notes that it fills in" {
+  tab = open_game(streets_known: 2)
+
+  // A semitone below the bicycle bell suits only Otto's Rhyme, whose second comes five times.
+  expect text_of(tab, "#hint-23") == "40 coins +5 ♪"
 }
 
 test "pressing every key sounds only the bells that are owned" {

@@ -12,3 +12,9 @@ dd { margin: 0; font-size: 1.2rem; font-weight: 600; font-variant-numeric: tabul
   dl { order: 1; width: 100%; justify-content: space-between; }
   dl div { flex-direction: column; }
 }
+
+@media (width < 480px) {
+  h1 { gap: 6px; font-size: 1.1rem; }
+  .tools { gap: 0; }
+  .tools button { width: 38px; min-width: 0; padding-inline: 0; }
+}

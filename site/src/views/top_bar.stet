@@ -39,8 +39,8 @@ pub view TopBar(on.open: Overlay) {
       </div>
     </dl>
     <div class="tools">
-      <button class="small book" on.click={on.open(:tune_book)}>
-        <Icon name={icons.book_open}/>"Tune book"
+      <button class="ghost book" aria-label="Tune book" on.click={on.open(:tune_book)}>
+        <Icon name={icons.book_open}/><span class="wide-only">"Tune book"</span>
       </button>
       <Tool label={if ropes.is_muted { "Unmute" } else { "Mute" }} on.press={ropes.toggle_sound()}>
         <Icon name={if ropes.is_muted { icons.volume_x } else { icons.volume_2 }}/>
