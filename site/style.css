@@ -28,7 +28,7 @@ html, body { background: #12132a; }
 h2, h3 { font-family: var(--font-heading); letter-spacing: 0; }
 
 .game { display: grid; gap: 12px; max-width: 1400px; margin: 0 auto; padding: 12px 20px 24px; }
-.game > main { display: grid; grid-template-columns: minmax(0, 1fr) 384px; gap: 12px 16px; }
+.game > main { display: grid; grid-template-columns: minmax(0, 1fr) clamp(330px, 30vw, 400px); gap: 12px 16px; }
 
 .stage {
   container-type: inline-size;
@@ -39,6 +39,9 @@ h2, h3 { font-family: var(--font-heading); letter-spacing: 0; }
   border-radius: 14px;
   background: var(--night);
 }
+
+/* On the right, a toast would cover the foundry's button. */
+.toasts { --toasts-inset: auto auto 1rem 1rem; }
 
 .coins { display: inline-flex; align-items: center; gap: 3px; font-variant-numeric: tabular-nums; }
 

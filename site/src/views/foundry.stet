@@ -70,7 +70,7 @@ view JobChoice(bell: BronzePitch, is_owned: Bool) {
     <Bill quote={saved.tower.quote(job)}/>
   } else {
     <p class="idle">
-      "This one is yours. Press its key to hear it, or choose above to melt it down or recast it."
+      "This one is yours. Press it in the rack to hear it, or choose above to melt it down or recast it."
     </p>
   }
 }

@@ -27,7 +27,7 @@ pub view Help(on.close) {
     </p>
     <p>
       <strong>"Buy the bells that unlock the most. "</strong>
-      "Each key shows how many more tunes its bell would make whole, or else that it reaches a new "
+      "Each bell shows how many more tunes it would make whole, or else that it reaches a new "
       "street, or how many notes (♪) it would fill in. Hooks are few, so choose well."
     </p>
     <p>

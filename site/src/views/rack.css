@@ -1,4 +1,5 @@
 .rack {
+  container-type: inline-size;
   display: flex;
   flex-direction: column;
   gap: 10px;
@@ -49,10 +50,15 @@ b { font-size: 0.85rem; line-height: 1.2; color: var(--foreground); }
 .farther { background: #a9c8ff; }
 .price :global(svg) { width: 10px; height: 10px; }
 
-@media (width < 760px) {
-  .rack { padding-inline: 6px; }
-  header { padding-inline: 8px; }
-  .octaves { flex-direction: column-reverse; }
+@container (width < 760px) {
+  .hint { font-size: 0.6rem; }
+  .price :global(svg) { display: none; }
+}
+
+@container (width < 590px) {
+  .octaves { flex-direction: column-reverse; margin-inline: -8px; }
   .octave { flex: none; }
-  .hint { font-size: 0.62rem; }
+
+  /* An octave that's all out of reach would only push the foundry off the screen. */
+  .octave:not(:has(.bell-key:not(.locked))) { display: none; }
 }

@@ -6,10 +6,10 @@ ul { display: grid; flex: 1; gap: 8px; margin: 0; padding: 0; list-style: none; 
 
 .request {
   display: grid;
-  grid-template-columns: minmax(0, 1fr) 7.6rem;
+  grid-template-columns: minmax(0, 1fr) 6.6rem;
   align-content: center;
   align-items: center;
-  gap: 10px 14px;
+  gap: 10px 8px;
   margin: 0;
   padding: 10px 14px;
   border: 1px solid var(--border);
@@ -24,6 +24,6 @@ h3 { margin: 0; font-size: 1.1rem; }
 p { margin: 0; font-size: 0.8rem; color: var(--muted-foreground); }
 .occasion { display: flex; align-items: center; gap: 5px; color: #9fd4c0; }
 .wedding .occasion { color: #f5a9bd; }
-.covered { text-align: center; line-height: 1.25; }
+.covered { align-content: center; min-height: 2.5em; text-align: center; line-height: 1.25; }
 .covered strong { display: block; color: var(--gold); }
 button { padding-inline: 0; }

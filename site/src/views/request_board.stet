@@ -36,7 +36,7 @@ view RequestCard(offer: Offer) {
       <h3>{@title}</h3>
       <p class="occasion">
         <Icon name={if @occasion == :wedding { icons.heart } else { icons.shopping_basket }}/>
-        "{@occasion.title} ×{@occasion.rate}, or ×{@occasion.whole_rate} if whole"
+        "{@occasion.title} ×{@occasion.rate}, whole ×{@occasion.whole_rate}"
       </p>
     </div>
     <button

@@ -12,7 +12,7 @@ p { margin: 0; }
 .welcome { max-width: 32rem; margin-top: 6px; color: #e2defa; }
 .outcome { min-height: 1.5em; padding-top: 2px; font-size: 0.9rem; color: #ffe7ae; }
 
-@container (width < 700px) {
+@container (width < 630px) {
   .sky-score {
     --score-height: 48px;
     --note-thickness: 6px;

@@ -7,13 +7,13 @@ import ../rules/advice { cheapest_completion }
 import ../rules/fees { notes_rung }
 import ../rules/pitch { note_name }
 import ../rules/ringer { rehearse }
+import ../rules/streets { Street }
 import ../rules/town { Person, PersonId, population }
 import ../state/saved
 import ../state/stage
 import ./score { Score }
 
-// A person's id also puts the streets in order.
-data Entry { id: PersonId, title: Text, gaps: Int, is_heard: Bool }
+data Entry { id: PersonId, title: Text, street: Street, gaps: Int, is_heard: Bool }
 
 Entry is fields.Fields
 
@@ -22,6 +22,7 @@ fn entry_for(person: Person) -> Entry {
   Entry {
     id: person.id,
     title: person.tune_title(),
+    street: person.street,
     gaps: strokes.size - notes_rung(strokes),
     is_heard: saved.game.delighted.has(person.id),
   }
@@ -33,12 +34,12 @@ fn lacking_text(person: Person) -> Text {
 
 pub view TuneBook(on.close) {
   live columns = [
-    data_table.column("title", "Tune"),
-    data_table.column("id", "Street", cell_class: "street-name"),
-    data_table.column("score", "On your bells", has_data: false),
-    data_table.column("gaps", "Gaps"),
-    data_table.column("lacking", "Cheapest fix", cell_class: "wrap", has_data: false),
-    data_table.column("is_heard", "Heard whole"),
+    data_table.column("title", "Tune", width: 135),
+    data_table.column("street", "Street", width: 125),
+    data_table.column("score", "On your bells", width: 250, has_data: false),
+    data_table.column("gaps", "Gaps", width: 92),
+    data_table.column("lacking", "Cheapest fix", width: 144, cell_class: "wrap", has_data: false),
+    data_table.column("is_heard", "Heard whole", width: 140),
     data_table.actions_column("Practice"),
   ]
   live entries = saved.known_people.map(person => entry_for(person))
@@ -73,7 +74,7 @@ view Cell(entry: Entry, field: Str) {
 
   match field {
     "title" => <span class="tune-title">{entry.title}</span>
-    "id" => "{@person.street.title}"
+    "street" => "{@person.street.title}"
     "score" => <div class="drawing">
       <Score
         ringing={rehearse(@person.tune.notes, saved.bells)}

@@ -34,3 +34,18 @@ test "a request cuts practice short" {
   wait(7s)
   expect bells_heard().size == 1 + 8 and text_of(tab, ".sky-score h2") == "Juno's Polka"
 }
+
+test "sorting by street goes up the hill" {
+  tab = open_game(streets_known: 3)
+  tab.click("Tune book")
+  tab.click(css("th button", showing: "Street"))
+  expect tab.texts(css(".tune-title"))[3..5] == ["Hugo's Polka", "Otto's Rhyme"]
+}
+
+test "no tune's drawing or button is cut off" {
+  tab = open_game()
+  tab.click("Tune book")
+  (book, button) = (tab.bounding_box(css("dialog")), tab.bounding_box("Practice Olive's Rhyme"))
+  expect button.x + button.width < book.x + book.width - 20.0
+  expect not tab.overflows_horizontally(css("td:has(.drawing)"))
+}
