@@ -46,6 +46,9 @@ fn Game.deal_requests(edit self, people: [Person]) {
 
 // Pays for a job at the foundry, on just the terms that the player was shown.
 pub fn Game.order(edit self, quote: Quote) {
+  spec is_current = quote == (old @tower).quote(quote.job)
+  spec is_possible = (old @tower).obstacle(quote.job) is none
+  claim succeeds == (is_current and is_possible and quote.price() <= old @coins)
   claim if fails { identical(self, old self) }
   claim if succeeds { @coins == old @coins - quote.price() }
   claim if succeeds {
@@ -73,6 +76,12 @@ pub fn Game.build(edit self, building: Building) {
 pub data Performance { seed: Int, day: Int, request: Request, ringing: Ringing }
 
 pub fn Game.begin(self, request: Request, people: [Person]) -> Performance {
+  spec notes = people[request.person].tune.notes
+  claim result.ringing.notes == notes and result.ringing.strokes.is_empty()
+  claim every shift: Int {
+    covered(notes, @tower.bells(), shift) <= covered(notes, @tower.bells(), result.ringing.shift)
+  }
+
   ringing = Ringing(people[request.person].tune.notes, @tower.bells())
   Performance { seed: @seed, day: @day, request, ringing }
 }
@@ -83,6 +92,15 @@ pub fn Game.settle(edit self, performance: Performance, people: [Person]) {
   claim succeeds == (performance.seed == old @seed and performance.day == old @day)
   claim if fails { identical(self, old self) } else { @day == old @day + 1 }
   claim identical(@tower, old @tower)
+
+  // A lamp is lit by a whole performance of its owner's tune, and never goes out.
+  claim every person: PersonId {
+    @delighted.has(person)
+      == ((old @delighted).has(person)
+        or succeeds
+          and person == performance.request.person
+          and not performance.ringing.strokes.has(none))
+  }
 
   if performance.seed != @seed or performance.day != @day { fail Refusal.out_of_date }
   strokes = performance.ringing.strokes

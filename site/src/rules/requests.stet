@@ -8,7 +8,7 @@ import ./town { Person, PersonId }
 
 pub const requests_per_day = 3
 
-pub data Request { key person: PersonId, occasion: Occasion }
+pub data Request { person: PersonId, occasion: Occasion }
 
 pub Request is Json
 

@@ -29,6 +29,10 @@ pub fn Tower.owns(self, pitch: Int) -> Bool {
 // All the bells that can be rung, from the deepest up.
 pub fn Tower.bells(self) -> Bells {
   claim every pitch: Int { result.has(pitch) == @owns(pitch) }
+  claim every bell: BronzePitch { result.has(bell) == @hung.has(bell) }
+
+  // No amount of melting leaves the player with nothing to ring.
+  claim result.has(bicycle_bell)
 
   var bells: Bells = []
   for pitch in 0..=bicycle_bell {
@@ -71,6 +75,9 @@ pub fn Quote.price(self) -> Int { @bought * coins_per_pound }
 pub fn Tower.quote(self, job: Job) -> Quote {
   // Nobody is sold bronze that the job doesn't need.
   claim result.bought == 0 or result.yard_after == 0
+
+  // The furnace takes nothing from a new casting, and at most a quarter of an old bell.
+  claim 4 * result.lost <= (job.old_bell().map(weight) else 0)
 
   melted = job.old_bell().map(weight) else 0
   poured = job.new_bell().map(weight) else 0
