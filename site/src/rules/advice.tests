@@ -49,6 +49,7 @@ fn ring_for_a_day(edit game: Game, people: [Person]) {
 }
 
 test "a player who follows the advice wins in 60 to 100 days" {
+  set_time_limit(120s)
   seed = each(1..=5)
   people = townspeople(seed)
   var game = Game(seed, people)

@@ -15,6 +15,16 @@ test "a new bell is paid for once, rung once, and fills in the requests" {
     == "13 of 20 notes | 17 of 22 notes | 20 of 20 notes Whole at last!"
 }
 
+test "each job says what it would do for the town's tunes" {
+  tab = open_game(hung: [22])
+  tab.click("G5")
+
+  // The four tunes have 20 + 13 + 12 + 17 notes now. Adding G5 makes that 20 + 13 + 18 + 22, and
+  // swapping B♭5 for it makes it 10 + 8 + 12 + 14.
+  expect text_of(tab, "option")
+    == "Cast G5: +2 tunes, +11 notes | Recast B♭5 as G5: −1 tune, −18 notes"
+}
+
 test "recasting loses just what the quote showed" {
   tab = open_game(coins: 0, hung: [19, 21])
   tab.type("Job", "Recast G5 as B♭5")

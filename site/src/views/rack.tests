@@ -34,6 +34,8 @@ test "a double click builds one building, which has more hooks and bears deeper 
   tab = open_game(coins: 5000, hung: [22])
   tab.double_click(css(".rack header button"))
   expect text_of(tab, ".rack h2") == "Your handcart 1 of 4 hooks used"
+  expect text_of(tab, ".rack header p") == "7 hooks, down to B♭4"
+  expect text_of(tab, ".rack header button") == "Build a timber frame 900 coins"
   expect text_of(tab, "#coins") == "4,800" and tab.count(css(".locked")) == 15
 }
 

@@ -9,6 +9,7 @@ test "each request shows the notes that would ring, and the fee" {
   expect text_of(tab, ".request h3") == "Juno's Polka | Hugo's Polka | Olive's Rhyme"
   expect text_of(tab, ".covered") == "8 of 20 notes | 9 of 22 notes | 10 of 20 notes"
   expect text_of(tab, ".request button") == "Ring 16 coins | Ring 9 coins | Ring 20 coins"
+  expect tab.texts(css(".occasion"))[..2] == ["Market day ×2, whole ×3", "Wedding ×1, whole ×5"]
   expect score_in(tab, ".wedding") == "o.o.o...o.oo.o.o..o..."
 }
 
@@ -43,6 +44,13 @@ test "a whole tune earns the higher rate, and delights its owner" {
   expect text_of(tab, ".outcome")
     == "22 of 22 notes rang, for 135 coins. Hugo lights a lamp for you!"
   expect text_of(tab, "header dd") == "170 | 0 lb | 1 of 36"
+}
+
+test "a lamp is lit only once" {
+  tab = open_game(hung: [22], delighted: [0])
+  tab.click("Ring Olive's Rhyme for 60 coins")
+  wait(7s)
+  expect text_of(tab, ".outcome") == "20 of 20 notes rang, for 60 coins."
 }
 
 test "only one request is rung at a time" {

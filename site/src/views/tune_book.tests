@@ -1,5 +1,5 @@
 import test_tabs { css, wait }
-import ../helpers { SilentSpeaker, bells_heard, open_game, text_of }
+import ../helpers { SilentSpeaker, bells_heard, open_game, score_in, text_of }
 import ../sound/speaker { Speaker }
 
 with test_tabs, Speaker = SilentSpeaker {}
@@ -9,6 +9,8 @@ test "the book lists the unheard tunes first, with their gaps and the bells that
   tab.click("Tune book")
   expect text_of(tab, ".tune-title")
     == "Hugo's Polka | Mabel's Waltz | Juno's Polka | Olive's Rhyme"
+  expect score_in(tab, "tr:has(.lamp)") == "o".repeat(20)
+  expect tab.count(css("dialog .silent")) == 5 + 6 + 7
   expect text_of(tab, ".gaps") == "5 | 6 | 7 | 0"
   expect text_of(tab, ".lacking:not(:empty)") == "G5 | A5 | A♭5"
   expect text_of(tab, ".summary")
