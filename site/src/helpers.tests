@@ -35,6 +35,10 @@ pub fn open_game(
     \}
     """
 
+  open_save(saved)
+}
+
+pub fn open_save(saved: Str) -> BrowserTab {
   tab = open_blank_tab()
   tab.store(:local, "game", saved)
   tab.visit("/")

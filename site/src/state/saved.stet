@@ -16,6 +16,15 @@ live slot = storage.slot("game", @first_game)
 
 pub live game = @slot.value
 
+// A slot doesn't save its default, so without this a reload would draw another town. It runs only
+// once, so that a tab that's left open doesn't replace what a newer version of the page saves.
+task save_first_game {
+  if @slot.found is not none { return }
+
+  // A slot won't replace a save that it can't read with its own default.
+  @slot.set(if @slot.is_unreadable { new_game() } else { @first_game })
+}
+
 // These parts have values of their own, so that what follows from them isn't worked out again
 // after every fee.
 live town_seed = @game.seed

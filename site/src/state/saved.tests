@@ -1,0 +1,45 @@
+import test_tabs { BrowserTab, css, open_blank_tab, open_tab, wait }
+import ../helpers { SilentSpeaker, open_game, open_save, text_of }
+import ../sound/speaker { Speaker }
+
+with test_tabs, Speaker = SilentSpeaker {}
+
+fn board(tab: BrowserTab) -> Text { text_of(tab, ".requests h2, .request h3, .covered") }
+
+test "a reload before the first fee leaves the same day to be rung in the same town" {
+  tab = if each(true, false) { open_tab("/") } else { open_save("not a game") }
+  first_seen = board(tab)
+  tab.reload()
+  expect board(tab) == first_seen
+
+  tab.click(css(".wedding button"))
+  wait(1s)
+  tab.reload()
+  expect board(tab) == first_seen and text_of(tab, "#coins") == "35"
+}
+
+test "two tabs on a first visit are in the same town" {
+  (first, second) = (open_tab("/"), open_tab("/"))
+  expect board(first) == board(second)
+  expect board(first) != board(open_tab("/", browser: "someone else's"))
+}
+
+test "opening the page leaves a saved game as it was" {
+  tab = open_game(coins: 500, hung: [22])
+  before = tab.stored(:local, "game")
+  expect text_of(open_tab("/"), "#coins") == "500"
+  expect tab.stored(:local, "game") == before
+}
+
+test "a save that can't be read is set aside, and not lost" {
+  expect open_save("not a game").stored(:local, "game.unread") == "not a game"
+}
+
+test "a browser that has no room to save can still play" {
+  tab = open_blank_tab()
+  tab.set_storage_full(true)
+  tab.visit("/")
+  tab.click(css(".wedding button"))
+  wait(15s)
+  expect text_of(tab, ".requests h2") == "Requests, day 2"
+}
