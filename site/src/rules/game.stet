@@ -3,7 +3,7 @@ import json { Json }
 import random
 import ./building { Building }
 import ./fees { fee, is_whole }
-import ./requests { Request, deal }
+import ./requests { Request, deal, requests_per_day }
 import ./ringer { Ringing, covered }
 import ./streets { Street, reach }
 import ./tower { Quote, Refusal, Tower }
@@ -25,14 +25,18 @@ pub type Game {
   // The day on which the last of them did.
   pub readonly won_on: Int? = none,
 }
+  // A save that breaks one of these can't be read. Ringing a request is the only way to end a day,
+  // so a game with none could never go on.
+  claim @requests.size == requests_per_day
+  claim @day >= 1
+  claim (@won_on is not none) == (@delighted.size >= population)
 
 pub Game is Json
 
 // Here and below, `people` are the townspeople that the game's seed gives.
 pub fn Game.new(seed: Int, people: [Person]) -> Game {
-  var game = Game { seed }
-  game.deal_requests(people)
-  game
+  var rng = random.stream(seed, 1)
+  Game { seed, requests: deal(edit rng, people[..people_per_street], Tower().bells(), Set()) }
 }
 
 pub fn Game.people_known(self) -> Size { @streets_known * people_per_street }
@@ -106,7 +110,7 @@ pub fn Game.settle(edit self, performance: Performance, people: [Person]) {
   strokes = performance.ringing.strokes
   @coins += fee(strokes, performance.request.occasion)
   if is_whole(strokes) { @delighted.add(performance.request.person) }
-  if @delighted.size == population and not @is_won() { @won_on = @day }
+  if @delighted.size == population and @won_on is none { @won_on = @day }
   @day += 1
   @deal_requests(people)
 }

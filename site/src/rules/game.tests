@@ -1,5 +1,7 @@
 import ./town { townspeople }
 
+fn game_with(coins: Coins) -> Game { Game { ..Game(1, townspeople(1)), coins } }
+
 fn rung_through(game: Game, request: Request, people: [Person]) -> Performance {
   var performance = game.begin(request, people)
   while not performance.ringing.is_over() { _ = performance.ringing.ring_next(game.tower.bells()) }
@@ -33,7 +35,7 @@ test "someone whose tune has become whole asks for it the next morning" (seed: I
 }
 
 test "a bell can be bought with the last coin, but not on credit" {
-  var game = Game { seed: 1, coins: 52 }
+  var game = game_with(52)
   expect game.order(game.tower.quote(:cast(21))) fails Refusal.too_dear
   expect game.build(:handcart) fails Refusal.too_dear
   game.order(game.tower.quote(:cast(22)))
@@ -41,16 +43,29 @@ test "a bell can be bought with the last coin, but not on credit" {
 }
 
 test "a street stays known after the bell that reached it is melted" {
-  var game = Game { seed: 1, coins: 100 }
+  var game = game_with(100)
   game.order(game.tower.quote(:cast(21)))
   game.order(game.tower.quote(:melt(21)))
   expect game.streets_known == 2
 }
 
 test "a saved game reads back, unless its bronze doesn't add up" {
-  var game = Game { seed: 1, coins: 100 }
+  var game = game_with(100)
   game.order(game.tower.quote(:cast(21)))
   saved = json.encode(game)
   expect json.try_decode<Game>(saved) == game
   expect json.try_decode<Game>(saved.replace(`"yard":0`, `"yard":5`)) is none
+}
+
+test "a save with the wrong number of requests, no day or a false ending can't be read" {
+  saved = json.encode(game_with(100))
+  (right, wrong) = each(
+    (`"requests":[`, `"ignored":[`),
+    (`"requests":[`, `"requests":[],"ignored":[`),
+    (`"requests":[`, `"requests":[{"person":0,"occasion":"market"},`),
+    (`"day":1`, `"day":0`),
+    (`"day":1`, `"day":1,"won_on":1`),
+  )
+
+  expect json.try_decode<Game>(saved.replace(right, wrong)) is none
 }

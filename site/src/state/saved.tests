@@ -35,6 +35,14 @@ test "a save that can't be read is set aside, and not lost" {
   expect open_save("not a game").stored(:local, "game.unread") == "not a game"
 }
 
+test "a save with no requests gives a new game, which can be played" {
+  tab = open_save(`{"seed":1}`)
+  expect tab.count(css(".request")) == 3
+  tab.click(css(".wedding button"))
+  wait(15s)
+  expect text_of(tab, ".requests h2") == "Requests, day 2"
+}
+
 test "a browser that has no room to save can still play" {
   tab = open_blank_tab()
   tab.set_storage_full(true)
