@@ -30,6 +30,15 @@ pub type Game {
   claim @requests.size == requests_per_day
   claim @day >= 1
   claim (@won_on is not none) == (@delighted.size >= population)
+  // No move, even one that's added later, changes the town or takes back what has been achieved.
+  claim every method { @seed == old @seed and @day >= old @day }
+  claim every method { @streets_known >= old @streets_known }
+  claim every method {
+    every person in old @delighted { @delighted.has(person) }
+  }
+  claim every method {
+    if (old @won_on) is not none { @won_on == old @won_on }
+  }
 
 pub Game is Json
 
@@ -59,6 +68,18 @@ pub fn Game.order(edit self, quote: Quote) {
     @tower.bronze() == old @tower.bronze() + quote.bought - quote.lost
   }
 
+  claim if succeeds { @tower.follows_from(old @tower, quote) }
+
+  // A new bell brings in the streets that it reaches. The day, its requests and the lamps are left.
+  spec reached = quote.job.new_bell().map(bell => reach(bell)) else 1
+  claim if succeeds { @streets_known == max(old @streets_known, reached) }
+  claim identical(self, Game {
+    ..old self,
+    coins: @coins,
+    tower: @tower,
+    streets_known: @streets_known,
+  })
+
   if quote.price() > @coins { fail Refusal.too_dear }
   @tower.work(quote)
   @coins -= quote.price()
@@ -66,10 +87,15 @@ pub fn Game.order(edit self, quote: Quote) {
 }
 
 pub fn Game.build(edit self, building: Building) {
+  claim succeeds == ((old @tower).building.next() == building and building.price <= old @coins)
   claim if fails { identical(self, old self) }
   claim if succeeds {
     @tower.building == building and @coins == old @coins - building.price
   }
+
+  // The bells and the bronze move with it, and nothing else changes.
+  claim if succeeds { @tower.has_same_bronze_as(old @tower) }
+  claim identical(self, Game { ..old self, coins: @coins, tower: @tower })
 
   if building.price > @coins { fail Refusal.too_dear }
   @tower.move_to(building)

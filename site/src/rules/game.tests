@@ -69,3 +69,11 @@ test "a save with the wrong number of requests, no day or a false ending can't b
 
   expect json.try_decode<Game>(saved.replace(right, wrong)) is none
 }
+
+test "lamps stay lit through every kind of job, and every building" {
+  var game = Game { ..game_with(20_000), delighted: Set.of<PersonId>([0, 2]) }
+  for job in [tower.Job.cast(22), :recast(22, 19), :melt(19)] { game.order(game.tower.quote(job)) }
+  for building in Building.all[1..] { game.build(building) }
+  expect game.delighted.keys() == [0, 2]
+  expect game.coins == 20_000 - 4 * (13 + 14) - 200 - 900 - 2500 - 6000
+}

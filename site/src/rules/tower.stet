@@ -98,18 +98,31 @@ pub fn Tower.obstacle(self, job: Job) -> Refusal? {
 
 pub spec fn Tower.bronze(self) -> Int { @hung.keys().sum(weight) + @yard }
 
+pub spec fn Tower.has_same_bronze_as(self, other: Tower) -> Bool {
+  identical(@hung, other.hung) and (@yard, @bought, @lost) == (other.yard, other.bought, other.lost)
+}
+
+// Whether this is `before` with the quoted job done, and nothing else.
+pub spec fn Tower.follows_from(self, before: Tower, quote: Quote) -> Bool {
+  @building == before.building
+    and @yard == quote.yard_after
+    and @bought == before.bought + quote.bought
+    and @lost == before.lost + quote.lost
+    and every bell: BronzePitch {
+      @hung.has(bell) == match quote.job {
+        :cast(to) => bell == to or before.hung.has(bell)
+        :melt(from) => bell != from and before.hung.has(bell)
+        :recast(from, to) => bell == to or bell != from and before.hung.has(bell)
+      }
+    }
+}
+
 // Does the job just as it was quoted, or refuses it and changes nothing.
 pub fn Tower.work(edit self, quote: Quote) {
   claim succeeds == (quote == old @quote(quote.job) and (old @obstacle(quote.job)) is none)
   claim if fails { identical(self, old self) }
   claim if succeeds { @bronze() == old @bronze() + quote.bought - quote.lost }
-  claim if succeeds { @yard == quote.yard_after }
-  claim if succeeds {
-    every bell: BronzePitch {
-      @hung.has(bell)
-        == (bell == quote.job.new_bell() or (old @hung).has(bell) and bell != quote.job.old_bell())
-    }
-  }
+  claim if succeeds { @follows_from(old self, quote) }
 
   if @obstacle(quote.job) is some(refusal) { fail refusal }
   if quote != @quote(quote.job) { fail Refusal.out_of_date }
