@@ -70,7 +70,12 @@ fn Job.loss(self) -> Pounds {
 // All that a job will do to the player's bronze, to be shown before they agree to it.
 pub data Quote { job: Job, lost: Pounds, bought: Pounds, yard_after: Pounds }
 
-pub fn Quote.price(self) -> Int { @bought * coins_per_pound }
+pub fn Quote.price(self) -> Int {
+  // Only new bronze is charged for, so the foundry never pays the player.
+  claim result == 4 * @bought and result >= 0
+
+  @bought * coins_per_pound
+}
 
 pub fn Tower.quote(self, job: Job) -> Quote {
   // Nobody is sold bronze that the job doesn't need.
@@ -78,6 +83,21 @@ pub fn Tower.quote(self, job: Job) -> Quote {
 
   // The furnace takes nothing from a new casting, and at most a quarter of an old bell.
   claim 4 * result.lost <= (job.old_bell().map(weight) else 0)
+
+  // It's for this job, and every pound that goes in is poured, spare or lost.
+  claim result.job == job
+  claim @yard + result.bought - result.lost - result.yard_after == match job {
+    :cast(to) => weight(to)
+    :melt(from) => -weight(from)
+    :recast(from, to) => weight(to) - weight(from)
+  }
+
+  // The help promises a fifth and a tenth, each rounded up to a whole pound.
+  claim match job {
+    :cast(_) => result.lost == 0
+    :melt(from) => 0 <= 5 * result.lost - weight(from) < 5
+    :recast(from, _) => 0 <= 10 * result.lost - weight(from) < 10
+  }
 
   melted = job.old_bell().map(weight) else 0
   poured = job.new_bell().map(weight) else 0
@@ -88,6 +108,12 @@ pub fn Tower.quote(self, job: Job) -> Quote {
 pub type Refusal = not_owned | already_owned | too_heavy | no_hook | too_dear | out_of_date
 
 pub fn Tower.obstacle(self, job: Job) -> Refusal? {
+  claim (result is none) == match job {
+    :cast(to) => not @hung.has(to) and to >= @building.deepest and @hung.size < @building.hooks
+    :melt(from) => @hung.has(from)
+    :recast(from, to) => @hung.has(from) and not @hung.has(to) and to >= @building.deepest
+  }
+
   if job.old_bell() is some(bell) and not @hung.has(bell) { return :not_owned }
   new_bell = try job.new_bell()
   if @hung.has(new_bell) { return :already_owned }
