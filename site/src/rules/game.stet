@@ -4,7 +4,7 @@ import random
 import ./building { Building }
 import ./fees { fee, is_whole }
 import ./requests { Request, deal, requests_per_day }
-import ./ringer { Ringing, covered }
+import ./ringer { Ringing, is_ringers_key }
 import ./streets { Street, reach }
 import ./tower { Quote, Refusal, Tower }
 import ./town { Person, PersonId, people_per_street, population }
@@ -108,9 +108,7 @@ pub data Performance { seed: Int, day: Int, request: Request, ringing: Ringing }
 pub fn Game.begin(self, request: Request, people: [Person]) -> Performance {
   spec notes = people[request.person].tune.notes
   claim result.ringing.notes == notes and result.ringing.strokes.is_empty()
-  claim every shift: Int {
-    covered(notes, @tower.bells(), shift) <= covered(notes, @tower.bells(), result.ringing.shift)
-  }
+  claim is_ringers_key(notes, @tower.bells(), result.ringing.shift)
 
   ringing = Ringing(people[request.person].tune.notes, @tower.bells())
   Performance { seed: @seed, day: @day, request, ringing }

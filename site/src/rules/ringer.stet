@@ -12,6 +12,13 @@ pub spec fn covered(notes: [Note], bells: Bells, shift: Int) -> Int {
   notes.count(note => bells.has(note.pitch + shift))
 }
 
+// No key covers more notes than this one, and every lower key covers fewer.
+pub spec fn is_ringers_key(notes: [Note], bells: Bells, shift: Int) -> Bool {
+  most = covered(notes, bells, shift)
+  (every other: Int { covered(notes, bells, other) <= most })
+    and every lower in -widest_shift..shift { covered(notes, bells, lower) < most }
+}
+
 pub data Fit { shift: Shift, notes_covered: Size }
 
 // Finds the key that covers the most notes. Of keys that tie it takes the lowest, since deep bells
@@ -49,9 +56,7 @@ pub type Ringing {
 
 pub fn Ringing.new(notes: [Note], bells: Bells) -> Ringing {
   claim result.notes == notes and result.strokes.is_empty()
-  claim every shift: Int {
-    covered(notes, bells, shift) <= covered(notes, bells, result.shift)
-  }
+  claim is_ringers_key(notes, bells, result.shift)
 
   Ringing { notes, shift: best_fit(notes, bells).shift }
 }
@@ -74,6 +79,12 @@ pub fn Ringing.ring_next(edit self, bells: Bells) -> Stroke {
 
 // How the tune will have gone, if the bells stay as they are.
 pub fn Ringing.finished_on(self, bells: Bells) -> Ringing {
+  claim result.is_over() and result.notes == @notes and result.shift == @shift
+  claim result.strokes[..@strokes.size] == @strokes
+  claim every i in @strokes.size..@notes.size {
+    (result.strokes[i] is not none) == bells.has(@notes[i].pitch + @shift)
+  }
+
   var ringing = self
   while not ringing.is_over() { _ = ringing.ring_next(bells) }
   ringing
@@ -82,11 +93,22 @@ pub fn Ringing.finished_on(self, bells: Bells) -> Ringing {
 // How the whole tune would go on these bells.
 pub fn rehearse(notes: [Note], bells: Bells) -> Ringing {
   claim result.is_over() and result.notes == notes
+  claim is_ringers_key(notes, bells, result.shift)
+  claim every i, note in notes {
+    (result.strokes[i] is not none) == bells.has(note.pitch + result.shift)
+  }
+
   claim every shift: Int {
     covered(notes, bells, shift) <= result.strokes.count(stroke => stroke is not none)
   }
 
   Ringing(notes, bells).finished_on(bells)
+}
+
+// The rule leaves no choice, so a tune is rung in the same key that its rehearsal showed.
+pub proof fn there_is_one_key(notes: [Note], bells: Bells, first: Shift, second: Shift) {
+  require is_ringers_key(notes, bells, first) and is_ringers_key(notes, bells, second)
+  claim first == second
 }
 
 // A new bell never costs a tune any notes, although it may change the key.

@@ -15,6 +15,12 @@ test "of keys that tie, the ringer takes the lowest" {
   expect rehearse(notes_at([12, 14]), [24, 22, 5, 3]).strokes == [3, 5]
 }
 
+test "a tune's own key doesn't win a tie" {
+  notes = notes_at([22, 24])
+  expect Ringing(notes, [20, 22, 24]).shift == -2
+  expect rehearse(notes, [20, 22, 24]).strokes == [20, 22]
+}
+
 test "a bell an octave away doesn't stand in for a missing one" {
   expect rehearse(notes_at([0, 0, 12]), [24]).strokes == [24, 24, none]
 }

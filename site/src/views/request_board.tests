@@ -1,5 +1,5 @@
 import test_tabs { css, open_tab, wait }
-import ../helpers { SilentSpeaker, open_game, score_in, text_of }
+import ../helpers { SilentSpeaker, bells_heard, open_game, score_in, text_of }
 import ../sound/speaker { Speaker }
 
 with test_tabs, Speaker = SilentSpeaker {}
@@ -44,6 +44,16 @@ test "a whole tune earns the higher rate, and delights its owner" {
   expect text_of(tab, ".outcome")
     == "22 of 22 notes rang, for 135 coins. Hugo lights a lamp for you!"
   expect text_of(tab, "header dd") == "170 | 0 lb | 1 of 36"
+}
+
+test "a request that's whole in its own key is still rung in the lowest key that ties" {
+  tab = open_game(building: :tower, hung: [1, 3, 5, 22])
+
+  // Ten strokes of each bell reach eight streets, which give 19 coins. Market day triples that.
+  tab.click("Ring Olive's Rhyme for 1,140 coins")
+  wait(7s)
+  expect tab.has_text(css(".key"), "rung down 2 semitones, from E♭ to C♯")
+  expect bells_heard()[..4] == [3, 1, 3, 1] and text_of(tab, "#coins") == "1,175"
 }
 
 test "a lamp is lit only once" {
