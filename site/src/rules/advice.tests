@@ -43,9 +43,8 @@ fn follow_advice(edit game: Game, people: [Person]) {
 fn ring_for_a_day(edit game: Game, people: [Person]) {
   bells = game.tower.bells()
   request = ringers_choice(game, people)
-  var performance = game.begin(request else panic("nobody asked"), people)
-  while not performance.ringing.is_over() { _ = performance.ringing.ring_next(bells) }
-  game.settle(performance, people)
+  begun = game.begin(request else panic("nobody asked"), people)
+  game.settle(begun.rung_as(begun.ringing.finished_on(bells)), people)
 }
 
 test "a player who follows the advice wins in 60 to 100 days" {

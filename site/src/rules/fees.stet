@@ -16,6 +16,13 @@ pub fn is_whole(strokes: [Stroke]) -> Bool { strokes.all(stroke => stroke is not
 pub fn notes_rung(strokes: [Stroke]) -> Int { strokes.count(stroke => stroke is not none) }
 
 pub fn fee(strokes: [Stroke], occasion: Occasion) -> Int {
+  spec earned = strokes.sum(stroke => if stroke is some(bell) { takings(bell) } else { 0 })
+  claim result == earned * (if strokes.has(none) { occasion.rate } else { occasion.whole_rate })
+
+  // Every note that rings earns something, so a player can always save up. Silence earns nothing.
+  claim result >= strokes.count(stroke => stroke is not none)
+  claim if every stroke in strokes { stroke is none } { result == 0 }
+
   rate = if is_whole(strokes) { occasion.whole_rate } else { occasion.rate }
   rate * strokes.sum(stroke => stroke.map(takings) else 0)
 }

@@ -102,11 +102,26 @@ pub fn Game.build(edit self, building: Building) {
   @coins -= building.price
 }
 
-// A request that's being rung. It has its town and its day, so that it can only be paid once.
-pub data Performance { seed: Int, day: Int, request: Request, ringing: Ringing }
+// A request that's being rung. It has its town and its day, so that it can only be paid once. Other
+// files can only get one from `begin`, and can't redate it or pass it off as another request.
+pub type Performance {
+  pub readonly seed: Int,
+  pub readonly day: Int,
+  pub readonly request: Request,
+  pub readonly ringing: Ringing,
+}
+
+// Takes the strokes that were rung, which have to be of the same tune in the same key.
+pub fn Performance.rung_as(self, ringing: Ringing) -> Performance {
+  proved require ringing.notes == @ringing.notes and ringing.shift == @ringing.shift
+  claim identical(result, Performance { ..self, ringing })
+
+  Performance { ..self, ringing }
+}
 
 pub fn Game.begin(self, request: Request, people: [Person]) -> Performance {
   spec notes = people[request.person].tune.notes
+  claim result.seed == @seed and result.day == @day and result.request == request
   claim result.ringing.notes == notes and result.ringing.strokes.is_empty()
   claim is_ringers_key(notes, @tower.bells(), result.ringing.shift)
 
@@ -114,12 +129,22 @@ pub fn Game.begin(self, request: Request, people: [Person]) -> Performance {
   Performance { seed: @seed, day: @day, request, ringing }
 }
 
+pub data NotRequested {}
+
 // Collects the fee for the notes that really rang, and starts the next day.
 pub fn Game.settle(edit self, performance: Performance, people: [Person]) {
   require performance.ringing.is_over()
-  claim succeeds == (performance.seed == old @seed and performance.day == old @day)
+  spec is_today = performance.seed == old @seed and performance.day == old @day
+  spec was_asked_for = (old @requests).has(performance.request)
+    and people.get(performance.request.person)?.tune.notes == performance.ringing.notes
+  claim succeeds == (is_today and was_asked_for)
   claim if fails { identical(self, old self) } else { @day == old @day + 1 }
-  claim identical(@tower, old @tower)
+  claim if succeeds {
+    @coins == old @coins + fee(performance.ringing.strokes, performance.request.occasion)
+  }
+
+  claim identical(@tower, old @tower) and @streets_known == old @streets_known
+  claim @won_on == old @won_on or @won_on == old @day
 
   // A lamp is lit by a whole performance of its owner's tune, and never goes out.
   claim every person: PersonId {
@@ -131,9 +156,13 @@ pub fn Game.settle(edit self, performance: Performance, people: [Person]) {
   }
 
   if performance.seed != @seed or performance.day != @day { fail Refusal.out_of_date }
-  strokes = performance.ringing.strokes
-  @coins += fee(strokes, performance.request.occasion)
-  if is_whole(strokes) { @delighted.add(performance.request.person) }
+  Performance { request, ringing, .. } = performance
+  if not @requests.has(request) or ringing.notes != people[request.person].tune.notes {
+    fail NotRequested {}
+  }
+
+  @coins += fee(ringing.strokes, request.occasion)
+  if is_whole(ringing.strokes) { @delighted.add(request.person) }
   if @delighted.size == population and @won_on is none { @won_on = @day }
   @day += 1
   @deal_requests(people)

@@ -1,11 +1,11 @@
+import ./fees { Occasion }
 import ./town { townspeople }
 
 fn game_with(coins: Coins) -> Game { Game { ..Game(1, townspeople(1)), coins } }
 
 fn rung_through(game: Game, request: Request, people: [Person]) -> Performance {
-  var performance = game.begin(request, people)
-  while not performance.ringing.is_over() { _ = performance.ringing.ring_next(game.tower.bells()) }
-  performance
+  begun = game.begin(request, people)
+  begun.rung_as(begun.ringing.finished_on(game.tower.bells()))
 }
 
 test "a new game has three requests from the nearest street, and one is a wedding" (seed: Int) {
@@ -22,6 +22,28 @@ test "a performance is paid once" {
   game.settle(performance, people)
   expect game.day == 2 and game.coins > 35 and game.delighted.is_empty()
   expect game.settle(performance, people) fails Refusal.out_of_date
+}
+
+test "of every person and occasion, only the day's three requests are paid" {
+  people = townspeople(1)
+  morning = Game(1, people)
+  var paid = List<Request>()
+  for person in 0..population {
+    for occasion in Occasion.all {
+      var game = copy morning
+      request = Request { person, occasion }
+      game.settle(rung_through(game, request, people), people) catch NotRequested(_) { continue }
+      paid.push(request)
+    }
+  }
+
+  expect paid == morning.requests.sorted_by(request => request.person)
+}
+
+test "a request isn't paid for some other tune" {
+  var game = game_with(0)
+  stranger = rung_through(game, game.requests[0], townspeople(2))
+  expect game.settle(stranger, townspeople(1)) fails NotRequested {}
 }
 
 test "someone whose tune has become whole asks for it the next morning" (seed: Int) {

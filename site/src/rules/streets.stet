@@ -25,12 +25,21 @@ pub fn reach(bell: Pitch) -> Size {
 pub fn Street.first_bell(self) -> Pitch { bicycle_bell - 3 * Int(self) }
 
 // What one stroke of a bell earns from all the streets that hear it.
-pub fn takings(bell: Pitch) -> Int { Street.all[..reach(bell)].sum(street => street.coins) }
+pub fn takings(bell: Pitch) -> Int {
+  claim result
+    == Street.all.sum(street => if bell <= street.first_bell() { street.coins } else { 0 })
+  claim result >= 1
+
+  Street.all[..reach(bell)].sum(street => street.coins)
+}
 
 pub proof fn deeper_bells_carry_farther(deep: Pitch, high: Pitch) {
   claim if deep <= high { reach(deep) >= reach(high) }
 }
 
 expect [24, 22, 21, 1, 0].map(bell => reach(bell)) == [1, 1, 2, 8, 9]
-expect [24, 21, 15, 0].map(bell => takings(bell)) == [1, 2, 5, 26]
+
+expect [24, 21, 18, 15, 12, 9, 6, 3, 0].map(bell => takings(bell))
+  == [1, 2, 3, 5, 7, 10, 14, 19, 26]
+
 expect Street.all.all(street => reach(street.first_bell()) == Int(street) + 1)

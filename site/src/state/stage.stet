@@ -24,6 +24,8 @@ pub fn progress_of(id: PersonId) -> Int? {
 
 // Rings each note in its time, on the bells that are there at that moment.
 fn ring_through(person: Person, take ringing: Ringing, is_paid: Bool) -> Ringing {
+  claim result.notes == ringing.notes and result.shift == ringing.shift
+
   for note in person.tune.notes {
     if ringing.ring_next(saved.bells) is some(bell) { ropes.pull(bell, is_paid: is_paid) }
     @recital = Recital { person, ringing }
@@ -33,10 +35,10 @@ fn ring_through(person: Person, take ringing: Ringing, is_paid: Bool) -> Ringing
   ringing
 }
 
-// Another tab may have rung the same day meanwhile, and then it has had the fee.
+// Another tab may have rung that day meanwhile, and then it has had the fee and dealt new requests.
 fn collect_fee(performance: Performance) -> Outcome {
   was_delighted = saved.game.delighted.has(performance.request.person)
-  saved.settle(performance) catch :out_of_date { return :overtaken }
+  saved.settle(performance) catch _ { return :overtaken }
   strokes = performance.ringing.strokes
   :paid(fee(strokes, performance.request.occasion), is_whole(strokes) and not was_delighted)
 }
@@ -49,7 +51,7 @@ pub action perform(request: Request) {
   begun = saved.game.begin(request, saved.people)
   person = saved.people[request.person]
   ringing = await ring_through(person, begun.ringing, is_paid: true)
-  @recital = Recital { person, ringing, outcome: collect_fee(Performance { ..begun, ringing }) }
+  @recital = Recital { person, ringing, outcome: collect_fee(begun.rung_as(ringing)) }
   if saved.game.won_on == begun.day { celebrate() }
 }
 
