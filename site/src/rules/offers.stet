@@ -8,6 +8,12 @@ import ./town { Person }
 pub data Offer { request: Request, person: Person, ringing: Ringing, fee: Int, would_delight: Bool }
 
 pub fn offers(game: Game, people: [Person]) -> List<Offer> {
+  claim result.map(offer => offer.request) == game.requests
+  claim every offer in result {
+    offer.ringing == rehearse(people[offer.request.person].tune.notes, game.tower.bells())
+      and offer.fee == fee(offer.ringing.strokes, offer.request.occasion)
+  }
+
   game.requests.map(request => {
     person = people[request.person]
     ringing = rehearse(person.tune.notes, game.tower.bells())
@@ -18,5 +24,20 @@ pub fn offers(game: Game, people: [Person]) -> List<Offer> {
 
 // Left alone, the ringer takes a request that would delight someone, or else the best fee.
 pub fn ringers_choice(game: Game, people: [Person]) -> Request? {
+  claim result is some(request) and game.requests.has(request)
+
   offers(game, people).max_by(offer => (offer.would_delight, offer.fee))?.request
+}
+
+// Nothing calls this. It's here to prove that a request pays just what its card offered, unless the
+// bells change.
+pub fn pays_as_offered(take game: Game, position: Size, people: [Person]) -> Bool {
+  require position < game.requests.size
+  claim succeeds and result
+
+  offer = offers(game, people)[position]
+  coins_before = game.coins
+  begun = game.begin(offer.request, people)
+  game.settle(begun.rung_as(begun.ringing.finished_on(game.tower.bells())), people)
+  game.coins == coins_before + offer.fee
 }
