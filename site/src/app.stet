@@ -21,6 +21,13 @@ with Speaker = BrowserSpeaker {}
 
 // No handler, action or task can go round `pull`, which sounds only bells that the player owns.
 claim never uses Speaker.play except [ropes.pull]
+claim never uses speaker.play_stroke except [ropes.pull]
+
+// Every tune is rung in a key from one of these two, which claim that it's the ringer's.
+claim before stage.ring_through(_, ringing, _) {
+  (any saved.begin returned begun { begun.ringing == ringing })
+    or any saved.begin_practice returned begun { begun == ringing }
+}
 
 // A game is never thrown away without asking.
 claim before saved.move_to_new_town() { dialog.confirm returned true }

@@ -23,6 +23,8 @@ pub Tower is Json
 pub fn Tower.new() -> Tower { Tower {} }
 
 pub fn Tower.owns(self, pitch: Int) -> Bool {
+  claim result == (pitch == bicycle_bell or @hung.has(pitch))
+
   pitch == bicycle_bell or (BronzePitch.of(pitch) is some(bell) and @hung.has(bell))
 }
 

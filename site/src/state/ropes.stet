@@ -1,6 +1,6 @@
 // The one way to make a bell sound, whether for a tune or for a click.
 import storage
-import ../rules/pitch { Pitch }
+import ../rules/pitch { Pitch, bicycle_bell }
 import ../sound/speaker { Speaker }
 import ./saved
 
@@ -20,6 +20,13 @@ pub fn latest_pull(bell: Pitch) -> Int? { @pulls.last_where(it => it.bell == bel
 
 pub fn pull(bell: Pitch, is_paid: Bool = false) {
   claim before Speaker.play(sounded) { last saved.owns(sounded) returned true }
+  claim before Speaker.play(sounded) {
+    sounded == bell and (bell == bicycle_bell or saved.game.tower.hung.has(bell))
+  }
+
+  // A bell that's owned does sound, once, unless the page is muted.
+  claim Speaker.play.calls.size
+    == if old (saved.game.tower.owns(bell) and not @is_muted) { 1 } else { 0 }
 
   if not saved.owns(bell) { return }
   if not @is_muted { Speaker.play(bell) }

@@ -2,7 +2,9 @@
 import storage
 import ../rules/building { Building }
 import ../rules/game { Game, Performance }
-import ../rules/pitch { Pitch }
+import ../rules/pitch { Pitch, bicycle_bell }
+import ../rules/requests { Request }
+import ../rules/ringer { Ringing, is_ringers_key }
 import ../rules/tower { Quote }
 import ../rules/town { Person, townspeople }
 
@@ -38,11 +40,33 @@ pub live bells = @tower.bells()
 
 pub fn move_to_new_town() { @slot.set(new_game()) }
 
-pub fn owns(bell: Pitch) -> Bool { @game.tower.owns(bell) }
+pub fn owns(bell: Pitch) -> Bool {
+  claim result == (bell == bicycle_bell or @slot.value.tower.hung.has(bell))
+
+  // The ringer goes by `bells`, so it never counts a note that the ropes wouldn't sound.
+  claim result == @bells.has(bell)
+
+  @game.tower.owns(bell)
+}
 
 pub fn order(quote: Quote) { @slot.change(it => it.order(quote)) }
 
 pub fn build(building: Building) { @slot.change(it => it.build(building)) }
+
+pub fn begin(request: Request) -> Performance {
+  spec notes = townspeople(old @game.seed)[request.person].tune.notes
+  claim result.request == request and result.ringing.notes == notes
+  claim is_ringers_key(result.ringing.notes, @game.tower.bells(), result.ringing.shift)
+
+  @game.begin(request, @people)
+}
+
+pub fn begin_practice(person: Person) -> Ringing {
+  claim result.notes == person.tune.notes
+  claim is_ringers_key(person.tune.notes, @game.tower.bells(), result.shift)
+
+  Ringing(person.tune.notes, @game.tower.bells())
+}
 
 pub fn settle(performance: Performance) {
   everyone = @people

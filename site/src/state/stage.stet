@@ -22,12 +22,28 @@ pub fn progress_of(id: PersonId) -> Int? {
   current.ringing.strokes.size
 }
 
-// Rings each note in its time, on the bells that are there at that moment.
+// Rings the next note, on the bells that are there at this moment.
+fn strike(edit ringing: Ringing, is_paid: Bool) {
+  require not ringing.is_over()
+  spec wanted = old (ringing.notes[ringing.strokes.size].pitch + ringing.shift)
+  spec is_owned = old saved.game.tower.owns(wanted)
+  claim before ropes.pull(bell, _) { bell == wanted }
+  claim ropes.pull.calls.size == if is_owned { 1 } else { 0 }
+  claim ringing.strokes.size == old ringing.strokes.size + 1
+  claim (ringing.strokes[old ringing.strokes.size] is not none) == is_owned
+
+  if ringing.ring_next(saved.bells) is some(bell) { ropes.pull(bell, is_paid: is_paid) }
+}
+
+// Rings each note in its time. Requests and practice both come through here.
 fn ring_through(person: Person, take ringing: Ringing, is_paid: Bool) -> Ringing {
-  claim result.notes == ringing.notes and result.shift == ringing.shift
+  proved require ringing.notes == person.tune.notes and ringing.strokes.is_empty()
+  claim never uses ropes.pull except [strike]
+  claim never uses Ringing.ring_next except [strike]
+  claim result.is_over() and result.notes == ringing.notes and result.shift == ringing.shift
 
   for note in person.tune.notes {
-    if ringing.ring_next(saved.bells) is some(bell) { ropes.pull(bell, is_paid: is_paid) }
+    strike(edit ringing, is_paid)
     @recital = Recital { person, ringing }
     await sleep(person.tune.dance.tick * note.ticks)
   }
@@ -48,7 +64,7 @@ pub action perform(request: Request) {
 
   practice.stop()
   celebrate.stop()
-  begun = saved.game.begin(request, saved.people)
+  begun = saved.begin(request)
   person = saved.people[request.person]
   ringing = await ring_through(person, begun.ringing, is_paid: true)
   @recital = Recital { person, ringing, outcome: collect_fee(begun.rung_as(ringing)) }
@@ -59,7 +75,7 @@ pub action practice(person: Person) {
   restart if running
 
   celebrate.stop()
-  ringing = await ring_through(person, Ringing(person.tune.notes, saved.bells), is_paid: false)
+  ringing = await ring_through(person, saved.begin_practice(person), is_paid: false)
   @recital = Recital { person, ringing, outcome: :practiced }
 }
 
