@@ -1,0 +1,59 @@
+// Runs in the page, before the page's own script. It swaps the AudioContext for one that renders to
+// memory, so the page's real nodes are heard, and what's heard doesn't depend on the machine's speed.
+const rate = 48_000;
+
+// Presses each button in turn, `gap` seconds apart, and describes what followed each press.
+async function listen(labels, gap) {
+  const context = new OfflineAudioContext(2, Math.round(labels.length * gap * rate), rate);
+  const render = context.resume.bind(context);
+
+  // As on a phone, nothing is heard until the page has asked for the context to resume.
+  let state = "suspended";
+  Object.defineProperty(context, "state", { get: () => state });
+  context.resume = async () => { state = "running"; };
+  window.AudioContext = function () { return context; };
+
+  const pauses = labels.map((_, i) => context.suspend(i * gap));
+  const rendering = context.startRendering();
+  const wasRunning = [];
+  for (const [i, label] of labels.entries()) {
+    await pauses[i];
+    document.querySelector(`button:is([aria-label="${label}"], [aria-label="${label}, yours"])`).click();
+    await new Promise((wake) => setTimeout(wake));
+    wasRunning.push(state === "running");
+
+    // A phone call may suspend it again at any time.
+    state = "suspended";
+    await render();
+  }
+
+  const recording = await rendering;
+  return labels.map((_, i) => [0, 1].map((ear) => {
+    const samples = recording.getChannelData(ear).slice(i * gap * rate, (i + 1) * gap * rate);
+    return describe(wasRunning[i] ? samples : samples.fill(0));
+  }));
+}
+
+// `pitch` is the strongest in the first 0.3 seconds, in semitones above middle C and to the nearest
+// quarter of one. It's null for silence.
+function describe(samples) {
+  const peak = samples.reduce((most, sample) => Math.max(most, Math.abs(sample)), 0);
+  if (peak < 1e-5) return { peak, pitch: null };
+
+  const opening = samples.subarray(0, 0.3 * rate);
+  let best = { strength: 0 };
+  for (let pitch = -12; pitch <= 48; pitch += 0.25) {
+    const strength = strengthAt(opening, 261.63 * 2 ** (pitch / 12));
+    if (strength > best.strength) best = { pitch, strength };
+  }
+
+  return { peak, pitch: best.pitch };
+}
+
+// Goertzel's algorithm.
+function strengthAt(samples, hertz) {
+  const turn = 2 * Math.cos(2 * Math.PI * hertz / rate);
+  let last = 0, before = 0;
+  for (const sample of samples) [last, before] = [sample + turn * last - before, last];
+  return last * last + before * before - turn * last * before;
+}
