@@ -1,5 +1,7 @@
 // Makes up eight-bar tunes in the shape of a folk song. The first four bars ask a question and stop
 // away from home. The last four begin the same way, and answer it by ending on the keynote.
+//
+// Saved games compose their tunes again at each visit, so read town.tests before changing this.
 import random { Rng }
 import ./pitch { bicycle_bell }
 import ./tune { Dance, Note, Tune }

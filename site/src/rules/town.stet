@@ -1,4 +1,5 @@
-// The townspeople and their tunes, which all follow from the town's seed.
+// The townspeople and their tunes, which all follow from the town's seed. That's all that a save
+// holds of them, so a seed has to go on giving the same town, which town.tests checks.
 import random
 import ./composer { Scale, compose }
 import ./streets { Street }
