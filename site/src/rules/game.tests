@@ -15,6 +15,19 @@ test "a new game has three requests from the nearest street, and one is a weddin
   expect requests.count(request => request.occasion == :wedding) == 1
 }
 
+test "each morning three people ask, and in time everyone in the known streets does" {
+  people = townspeople(1)
+  var game = Game { ..Game(1, people), streets_known: each(1, 2, 9) }, askers = Set<Int>()
+  for _ in 0..100 {
+    game.settle(rung_through(game, game.requests[0], people), people)
+    expect Set.of(game.requests.map(request => request.person)).size == 3
+    expect game.requests.count(request => request.occasion == :wedding) == 1
+    for request in game.requests { askers.add(request.person) }
+  }
+
+  expect askers.keys().sorted() == List.filled_by(4 * game.streets_known, id => id)
+}
+
 test "a performance is paid once" {
   people = townspeople(1)
   var game = Game(1, people)

@@ -51,3 +51,24 @@ test "a browser that has no room to save can still play" {
   wait(15s)
   expect text_of(tab, ".requests h2") == "Requests, day 2"
 }
+
+test "a fee is added to what another tab has spent during the tune" {
+  (ringer, buyer) = (open_game(coins: 300), open_tab("/"))
+  ringer.click("Ring Olive's Rhyme for 20 coins")
+  wait(1s)
+  buyer.click(css(".rack header button"))
+  wait(7s)
+  for tab in [ringer, buyer] {
+    expect text_of(tab, "#coins, .rack h2") == "120 | Your handcart 0 of 4 hooks used"
+  }
+}
+
+test "a tune from the old town isn't paid in the new one that another tab has moved to" {
+  (ringer, mover) = (open_game(hung: [22]), open_tab("/"))
+  ringer.click("Ring Olive's Rhyme for 60 coins")
+  mover.click("New town")
+  mover.click("Start over")
+  wait(7s)
+  expect ringer.has_text(css(".outcome"), "no fee")
+  expect text_of(ringer, "header dd") == "35 | 0 lb | 0 of 36" and board(ringer) == board(mover)
+}
