@@ -29,6 +29,11 @@ claim before stage.ring_through(_, ringing, _) {
     or any saved.begin_practice returned begun { begun == ringing }
 }
 
+// A fee is only ever collected for the strokes that were really rung.
+claim before saved.settle(performance) {
+  any stage.ring_through returned rung { performance.ringing == rung }
+}
+
 // A game is never thrown away without asking.
 claim before saved.move_to_new_town() { dialog.confirm returned true }
 

@@ -44,6 +44,8 @@ pub Game is Json
 
 // Here and below, `people` are the townspeople that the game's seed gives.
 pub fn Game.new(seed: Int, people: [Person]) -> Game {
+  claim result.seed == seed and result.delighted.is_empty() and result.tower.hung.is_empty()
+
   var rng = random.stream(seed, 1)
   Game { seed, requests: deal(edit rng, people[..people_per_street], Tower().bells(), Set()) }
 }

@@ -17,6 +17,7 @@ pub table Street | title: Str      | coins: Int {
 // How many streets hear a bell. Each doubling of its weight carries it one street farther.
 pub fn reach(bell: Pitch) -> Size {
   claim 1 <= result <= Street.all.size
+  claim result == Street.all.count(street => bell <= street.first_bell())
 
   1 + (bicycle_bell - bell) / 3
 }
