@@ -4,10 +4,11 @@ A game for the browser. You start with one bicycle bell, in a town where 36 peop
 of their own. You win when all of them have heard theirs with no note missing, which takes about a
 quarter of an hour. The page composes the tunes and synthesizes the bells.
 
-    stet run --watch    # serves it at http://127.0.0.1:8080, and needs Node 22.15 or later
-    stet test           # runs the tests, some of them in Chromium
-    stet prove          # proves the claims
-    stet release        # writes the site to site/dist
+    stet run --watch     # serves it at http://127.0.0.1:8080, and needs Node 22.15 or later
+    stet test            # runs the tests, some of them in Chromium
+    stet test --scripts  # also listens to the built page
+    stet prove           # proves the claims
+    stet release         # writes the site to site/dist
 
 It's written in Stet, whose pages are experimental. It has been tried only in Chromium.
 
@@ -26,36 +27,58 @@ Press `?` for help and the keys. The game is saved in the browser.
 
 ## Its rules
 
-These are proved.
+### Proved
 
 - **The ringer chooses the key that covers the most notes,** out of every possible shift, and takes
-  the lowest if there's a tie. A repeated note counts each time. So a new bell never leaves a tune
-  with fewer notes, and no tune is all silence.
+  the lowest if there's a tie. A repeated note counts each time. That holds for a request's offer,
+  its performance and practice, on the bells that you have as the key is chosen. So a new bell never
+  leaves a tune with fewer notes, and the key always covers at least one.
 - **Every note is shifted equally.** The ringer strikes a note exactly when you own its shifted
-  pitch, and never uses another bell in its place.
-- **Only bells that you own sound.** Just one function can reach the speaker, and it does so only
-  after finding that the bell is yours.
+  pitch at that moment, and never uses another bell in its place. The timing is only tested.
+- **The speaker is only asked for bells that you own,** which are the bicycle bell and those that
+  are hung. It's asked once for each stroke, unless the page is muted, and no other file can use Web
+  Audio. What it then sounds is only tested.
 - **Bronze is counted in whole pounds,** and every pound that you've bought is in a bell, spare, or
   lost in the furnace.
-- **Recasting or melting loses exactly what its quote says,** and costs exactly its price. A quote
-  that's out of date is refused, and a refused job changes nothing. That the page draws the same
-  quote that it orders is only tested.
+- **Recasting or melting loses exactly what its quote says,** which is a tenth of the old bell for
+  recasting and a fifth for melting, rounded up. You pay 4 coins a pound, and only for the new bronze
+  that a job needs. A quote that's out of date is refused, and a refused job changes nothing. That
+  the page draws the same quote that it orders is only tested.
+- A job or a building goes through if it's possible and you can pay. A job changes only its own
+  bells, your bronze, your coins and the streets that its bell reaches. Building changes only your
+  building and your coins.
 - You never have more bells than hooks, or a bell too deep for your building. The bicycle bell needs
   no hook and can't be melted.
-- A performance is paid only on the day that it began, and paying it ends that day. Someone counts
-  as having heard their tune only after a performance with no gaps.
-- *New town* erases the game only after you've said yes.
+- There are always three requests. A performance is paid only if it's one of them, with that
+  person's tune, in the town and on the day that it began. Paying it ends that day.
+- The fee is what the streets in earshot give for each note that rang, times the occasion's rate.
+  That's just what was offered, unless your bells have changed since.
+- A lamp is lit by a paid performance with no gaps, and by nothing else. No move puts one out or
+  loses a street, and the game is won exactly when all 36 are lit.
+- *New town* erases the game only after you've said yes. That nothing else replaces a saved game is
+  only tested.
 
-The claims about the speaker and *New town* rest on Stet's experimental model of a page. The others
-say nothing about a sum too large for 64 bits, which only a save edited by hand could reach.
+The claims in app.stet and state/ rest on Stet's experimental model of a page, and are about the
+game as this tab last heard of it. Most claims say nothing of a call that panics, as one would on a
+sum too large for 64 bits, which only a save edited by hand could reach.
 
-These are only tested.
+### Checked as the page runs
 
-- All that the page shows and draws, and that it hands the rules your current bells.
-- Recasting loses a tenth of the old bell and melting a fifth, each rounded up.
-- The fees, the advice in the rack and the tune book, and who asks for a tune each day.
-- The shape of the tunes, and that a bell's sound is in tune. The sound has been measured, but
-  nobody has yet judged it by ear.
+A save is checked each time that it's read. It's refused if its bronze doesn't add up, its bells
+don't fit its building, it hasn't three requests, its ending doesn't match its lamps, or a number is
+out of range.
+
+### Only tested
+
+- The sound. test/listen.mjs presses each bell of the built page in Chromium, and renders what
+  reaches the loudspeakers to memory. Each has to be at its own pitch in both ears, audible and
+  unclipped, and silent if it's muted or not owned. Nobody has yet judged it by ear.
+- All that the page shows and draws, and that each control makes the move that it names.
+- Saving, reloading, and two tabs that play at once.
+- That a saved game keeps its tunes. A save holds only its town's seed, so rules/town.tests pins
+  every name and note in 102 towns. A new composer would have to keep this one for old saves.
+- The shape of the tunes, the advice in the rack and the tune book, and who asks each day.
+- The figures in the tables of weights, buildings, streets and rates, which the proofs take as given.
 - A player who follows the advice wins in 60 to 100 days, in the five towns that were tried.
 
 ## Where the brief was silent
@@ -66,12 +89,13 @@ These are only tested.
   pays less.
 - A street that has heard your bells goes on sending requests, even if you melt the bell that
   reached it. It pays only for notes that carry to it.
-- Reloading during a tune leaves that day to be rung again. If two tabs ring the same day, the first
-  to finish is paid. A save that can't be read gives a new game.
+- A new game is saved as the page opens, and reloading during a tune leaves that day to be rung
+  again. If two tabs ring the same day, the first to finish is paid.
+- A save that can't be read gives a new game. Its text is kept in the browser, as `game.unread`.
 
 ## The code
 
-It's all in site/src.
+The page is all in site/src, and the script that listens to it is in test/.
 
 | Folder | What it has |
 |-|-|
