@@ -53,6 +53,12 @@ await withSite(process.env.SITE, async (visit) => {
     inBothEars([24, null, null, null, 24]),
   );
 
+  console.log("bells that were struck during a phone call don't sound when it ends");
+  assert.deepEqual(
+    pitchesOf(await press(patchyTower, ["phone", "C5", "C5", "Mute", "phone", "Unmute", "C6"])),
+    inBothEars([null, null, null, null, null, null, 24]),
+  );
+
   console.log("a run of heavy bells at the quickest tempo doesn't clip");
   const run = [0, 2, 4, 5, 7, 9, 11, 12, 7, 4, 0, 0, 0, 0, 4, 7];
   assertAudibleAndUnclipped(await press(fullTower, run.map(keyOf), 0.125));

@@ -2,27 +2,51 @@
 // memory, so the page's real nodes are heard, and what's heard doesn't depend on the machine's speed.
 const rate = 48_000;
 
-// Presses each button in turn, `gap` seconds apart, and describes what followed each press.
+// Presses each button in turn, `gap` seconds apart, and describes what followed each press. The
+// label "phone" isn't a button. It begins a phone call, or ends the one that's going on.
 async function listen(labels, gap) {
   const context = new OfflineAudioContext(2, Math.round(labels.length * gap * rate), rate);
   const render = context.resume.bind(context);
 
-  // As on a phone, nothing is heard until the page has asked for the context to resume.
-  let state = "suspended";
+  // As on a phone, nothing is heard until the page has asked for the context to resume, and that
+  // waits for any call to end. A source that's started meanwhile begins when the context does.
+  let state = "suspended", call = null;
+  const held = [], start = AudioBufferSourceNode.prototype.start;
+  AudioBufferSourceNode.prototype.start = function (...times) {
+    if (state === "running") start.apply(this, times);
+    else held.push(() => start.apply(this, times));
+  };
   Object.defineProperty(context, "state", { get: () => state });
-  context.resume = async () => { state = "running"; };
+  context.resume = async () => {
+    if (call) await call.promise;
+    state = "running";
+    for (const begin of held.splice(0)) begin();
+  };
   window.AudioContext = function () { return context; };
+
+  // The page's clock keeps time with the recording.
+  const opened = performance.now();
+  performance.now = () => opened + context.currentTime * 1000;
+
+  function press(label) {
+    if (label === "phone") {
+      call?.resolve();
+      call = call ? null : Promise.withResolvers();
+    } else {
+      document.querySelector(`button:is([aria-label="${label}"], [aria-label="${label}, yours"])`).click();
+    }
+  }
 
   const pauses = labels.map((_, i) => context.suspend(i * gap));
   const rendering = context.startRendering();
   const wasRunning = [];
   for (const [i, label] of labels.entries()) {
     await pauses[i];
-    document.querySelector(`button:is([aria-label="${label}"], [aria-label="${label}, yours"])`).click();
+    press(label);
     await new Promise((wake) => setTimeout(wake));
     wasRunning.push(state === "running");
 
-    // A phone call may suspend it again at any time.
+    // A phone may suspend it again at any time.
     state = "suspended";
     await render();
   }
