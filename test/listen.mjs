@@ -25,6 +25,23 @@ function assertAudibleAndUnclipped(heard) {
   for (const { peak } of heard.flat()) assert(0.1 < peak && peak < 1, `a stroke peaks at ${peak}`);
 }
 
+// The same choices come on every run.
+function drawn(count, choices) {
+  let seed = 1;
+  return Array.from({ length: count }, () => choices[(seed = seed * 48_271 % 2_147_483_647) % choices.length]);
+}
+
+// What should follow each press, given time for the one before to die away.
+function expectedPitches(tower, labels) {
+  let isMuted = false, isOnCall = false;
+  return labels.map((label) => {
+    if (label === "mute") isMuted = !isMuted;
+    if (label === "phone") isOnCall = !isOnCall;
+    if (isMuted || isOnCall) return null;
+    return [...tower.hung, 24].find((pitch) => keyOf(pitch) === label) ?? null;
+  });
+}
+
 await withSite(process.env.SITE, async (visit) => {
   function press(tower, labels, gap = untilQuiet) {
     const requests = [0, 1, 2].map((person) => ({ person, occasion: "market" }));
@@ -49,15 +66,23 @@ await withSite(process.env.SITE, async (visit) => {
 
   console.log("a muted page is silent");
   assert.deepEqual(
-    pitchesOf(await press(patchyTower, ["C6", "Mute", "C6", "Unmute", "C6"])),
+    pitchesOf(await press(patchyTower, ["C6", "mute", "C6", "mute", "C6"])),
     inBothEars([24, null, null, null, 24]),
   );
 
   console.log("bells that were struck during a phone call don't sound when it ends");
   assert.deepEqual(
-    pitchesOf(await press(patchyTower, ["phone", "C5", "C5", "Mute", "phone", "Unmute", "C6"])),
+    pitchesOf(await press(patchyTower, ["phone", "C5", "C5", "mute", "phone", "mute", "C6"])),
     inBothEars([null, null, null, null, null, null, 24]),
   );
+
+  console.log("in any mix of presses, calls and muting, a bell sounds as it's struck or never");
+  const mix = drawn(50, ["C♯4", "C5", "G5", "B♭5", "C6", "mute", "phone", "phone"]);
+  assert.deepEqual(pitchesOf(await press(patchyTower, mix)), inBothEars(expectedPitches(patchyTower, mix)));
+
+  console.log("a browser that's a moment slow to start its sound plays only the latest stroke");
+  const slowStart = await press(patchyTower, ["phone", "C5", "C5", "B♭5", "phone"], 0.25);
+  assert.deepEqual(pitchesOf(slowStart), inBothEars([null, null, null, null, 22]));
 
   console.log("a run of heavy bells at the quickest tempo doesn't clip");
   const run = [0, 2, 4, 5, 7, 9, 11, 12, 7, 4, 0, 0, 0, 0, 4, 7];

@@ -2,8 +2,8 @@
 // memory, so the page's real nodes are heard, and what's heard doesn't depend on the machine's speed.
 const rate = 48_000;
 
-// Presses each button in turn, `gap` seconds apart, and describes what followed each press. The
-// label "phone" isn't a button. It begins a phone call, or ends the one that's going on.
+// Presses each button in turn, `gap` seconds apart, and describes what followed each press. A label
+// is a bell's name, or "mute" to mute or unmute, or "phone" to begin or end a phone call.
 async function listen(labels, gap) {
   const context = new OfflineAudioContext(2, Math.round(labels.length * gap * rate), rate);
   const render = context.resume.bind(context);
@@ -32,6 +32,8 @@ async function listen(labels, gap) {
     if (label === "phone") {
       call?.resolve();
       call = call ? null : Promise.withResolvers();
+    } else if (label === "mute") {
+      document.querySelector(`[aria-label="Mute"], [aria-label="Unmute"]`).click();
     } else {
       document.querySelector(`button:is([aria-label="${label}"], [aria-label="${label}, yours"])`).click();
     }
