@@ -23,21 +23,30 @@ var strokes = Map<Int, AudioBuffer>()
 fn play_stroke(bell: Pitch) {
   if @output is none and window.supports("AudioContext") { @output = open_output() }
   Output { context, input } = @output else return
-  if context.state != :running { wake(context) }
   if not @strokes.has(bell) {
     @strokes[bell] = buffer_of(context, [timbre.stroke(bell, context.sample_rate)])
   }
 
   source = AudioBufferSourceNode(context, buffer: @strokes.get(bell))
   source.connect(input)
-  source.start()
+  start_when_audible(context, source)
 }
 
-// A phone suspends sound during a call. If it won't resume yet, the next stroke asks again.
-action wake(context: AudioContext) {
-  overlap if running
+// Sound takes a moment to start, and even the smallest bell would still be ringing after this long.
+const longest_delay = 1s
 
-  await context.resume() catch _ { return }
+// A phone suspends sound during a call, and would then play at once every stroke that was started
+// meanwhile. So only the latest stroke waits, and it's dropped if the wait is long.
+action start_when_audible(context: AudioContext, source: AudioBufferSourceNode) {
+  restart if running
+
+  if context.state != :running {
+    struck = Clock.monotonic()
+    await context.resume() catch _ { return }
+    if Clock.monotonic() - struck > longest_delay { return }
+  }
+
+  source.start()
 }
 
 // The bells are heard both directly and as an echo from the houses. The compressor keeps a quick
