@@ -89,3 +89,11 @@ test "a bell that's melted in the middle of a tune falls silent, and earns no mo
   expect score_in(tab, ".sky-score") == "ooo.o..o.oo.o.o.o.o."
   expect text_of(tab, "header dd") == "57 | 10 lb | 0 of 36"
 }
+
+test "a new town offers its first bell, whatever job was chosen in the old one" {
+  tab = open_game(hung: [19])
+  tab.type("Job", "Recast G5 as B♭5")
+  tab.click("New town")
+  tab.click("Start over")
+  expect text_of(tab, "#order, .idle") == "Cast B♭5 52 coins"
+}
