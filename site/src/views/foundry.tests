@@ -1,4 +1,4 @@
-import test_tabs { css, wait }
+import test_tabs { css, open_tab, wait }
 import ../helpers { SilentSpeaker, bells_heard, open_game, score_in, text_of }
 import ../sound/speaker { Speaker }
 
@@ -96,4 +96,37 @@ test "a new town offers its first bell, whatever job was chosen in the old one" 
   tab.click("New town")
   tab.click("Start over")
   expect text_of(tab, "#order, .idle") == "Cast B♭5 52 coins"
+}
+
+// With only G5 hung, these are all the kinds of job, each with the key that lists it.
+const kinds_of_job: List<(Text, Text)> = [
+  ("B♭5", "Cast B♭5"),
+  ("B♭5", "Recast G5 as B♭5"),
+  ("G5, yours", "Recast G5 as B♭5"),
+  ("G5, yours", "Melt down G5"),
+]
+
+test "whatever another tab does, the foundry offers a listed job or to keep a bell that's owned" {
+  set_time_limit(120s)
+  (tab, other) = (open_game(coins: 99, hung: [19]), open_tab("/"))
+  (key, job) = kinds_of_job[each(0..4)]
+  tab.click(key)
+  tab.type("Job", job)
+
+  // The other tab orders each of the jobs, and lastly moves to a new town.
+  if kinds_of_job.get(each(0..5)) is some((other_key, other_job)) {
+    other.click(other_key)
+    other.type("Job", other_job)
+    other.click(css("#order"))
+  } else {
+    other.click("New town")
+    other.click("Start over")
+  }
+
+  if tab.value("Job").is_empty() {
+    expect text_of(tab, "option:checked") == "Keep it"
+    expect tab.is_visible(css(`.owned[aria-pressed="true"]`))
+  } else {
+    expect text_of(tab, "#order").starts_with(tab.value("Job"))
+  }
 }
