@@ -57,8 +57,17 @@ pub view Foundry() {
 
 view JobChoice(bell: BronzePitch, is_owned: Bool) {
   // A bell that's owned starts with no job chosen, so that a stray click can't melt it.
-  var chosen_title = if is_owned { "" } else { job_title(:cast(bell)) }
+  live first_title = if is_owned { "" } else { job_title(:cast(bell)) }
+  var chosen_title = @first_title
   live jobs = jobs_for(saved.tower, bell)
+  live chosen = @jobs.first_where(job => job_title(job) == @chosen_title)
+
+  // A new town, or a move in another tab, can take the chosen job off the list.
+  task forget_lost_job {
+    run while @chosen is none
+
+    @chosen_title = @first_title
+  }
 
   <select aria-label="Job" value={edit @chosen_title}>
     if is_owned { <option value="">"Keep it"</option> }
@@ -66,7 +75,7 @@ view JobChoice(bell: BronzePitch, is_owned: Bool) {
       <option value={job_title(job)}>"{job_title(job)}: {effect_text(job)}"</option>
     }
   </select>
-  if @jobs.first_where(job => job_title(job) == @chosen_title) is some(job) {
+  if @chosen is some(job) {
     <Bill quote={saved.tower.quote(job)}/>
   } else {
     <p class="idle">
