@@ -1,4 +1,4 @@
-import test_tabs { css, wait }
+import test_tabs { css, open_tab, wait }
 import ../helpers { SilentSpeaker, bells_heard, open_game, text_of }
 import ../sound/speaker { Speaker }
 
@@ -35,4 +35,13 @@ test "a new town asks first, and then stops the tune that's being rung" {
   wait(1m)
   expect bells_heard() == heard_so_far
   expect text_of(tab, "header dd") == "35 | 0 lb | 0 of 36" and text_of(tab, ".owned b") == "C6"
+}
+
+test "a tab that was left ringing doesn't spend the days of another tab's new town" {
+  (ringer, mover) = (open_game(), open_tab("/"))
+  ringer.click("Keep ringing")
+  mover.click("New town")
+  mover.click("Start over")
+  wait(1m)
+  expect text_of(mover, ".requests h2") == "Requests, day 1"
 }
