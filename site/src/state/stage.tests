@@ -45,3 +45,28 @@ test "a tab that was left ringing doesn't spend the days of another tab's new to
   wait(1m)
   expect text_of(mover, ".requests h2") == "Requests, day 1"
 }
+
+test "whatever a tab was doing, a new town finds it silent and as if it had just been opened" {
+  set_time_limit(120s)
+  tab = open_game(hung: [22], streets_known: 9, delighted: List.filled_by(35, i => i + 1))
+  (presses, time): (List<Text>, Duration) = each(
+    (["Ring Hugo's Polka for 17 coins"], 1s),
+    (["Ring Hugo's Polka for 17 coins"], 7s),
+    (["Keep ringing"], 500ms),
+    (["Keep ringing"], 2s),
+    (["Tune book", "Practice Hugo's Polka", "Close"], 1s),
+    // This wins the game, and the peal has begun.
+    (["Ring Olive's Rhyme for 60 coins"], 7s),
+  )
+
+  for button in presses { tab.click(button) }
+  wait(time)
+  mover = if each(true, false) { tab } else { open_tab("/") }
+  mover.click("New town")
+  mover.click("Start over")
+  (heard_so_far, new_save) = (bells_heard(), mover.stored(:local, "game"))
+  expect text_of(tab, ".stage, .requests") == text_of(open_tab("/"), ".stage, .requests")
+
+  wait(15s)
+  expect bells_heard() == heard_so_far and tab.stored(:local, "game") == new_save
+}
