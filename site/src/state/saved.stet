@@ -29,7 +29,7 @@ task save_first_game {
 
 // These parts have values of their own, so that what follows from them isn't worked out again
 // after every fee.
-live town_seed = @game.seed
+pub live town_seed = @game.seed
 live known_count = @game.people_known()
 pub live streets_known = @game.streets_known
 pub live tower = @game.tower

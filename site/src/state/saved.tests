@@ -69,6 +69,6 @@ test "a tune from the old town isn't paid in the new one that another tab has mo
   mover.click("New town")
   mover.click("Start over")
   wait(7s)
-  expect ringer.has_text(css(".outcome"), "no fee")
+  expect text_of(ringer, ".sky-score h2") == "One bicycle bell, and a town full of tunes"
   expect text_of(ringer, "header dd") == "35 | 0 lb | 0 of 36" and board(ringer) == board(mover)
 }

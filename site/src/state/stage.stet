@@ -105,7 +105,10 @@ task carry_on {
   perform(ringers_choice(saved.game, saved.people) else return)
 }
 
-pub fn clear() {
+// Nothing carries over into a new town, whichever tab moved there.
+task clear_for_new_town {
+  restart on saved.town_seed
+
   perform.stop()
   practice.stop()
   celebrate.stop()

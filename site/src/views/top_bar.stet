@@ -5,7 +5,6 @@ import ../rules/town { population }
 import ../state/ropes
 import ../state/saved
 import ../state/shop
-import ../state/stage
 import ./words { pounds }
 
 pub type Overlay = tune_book | help
@@ -20,7 +19,6 @@ action start_over() {
     accept: "Start over",
     is_destructive: true,
   ) {
-    stage.clear()
     saved.move_to_new_town()
     shop.select(shop.first_purchase)
   }
