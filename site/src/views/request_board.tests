@@ -1,4 +1,4 @@
-import test_tabs { css, open_tab, wait }
+import test_tabs { css, open_tab, role, wait }
 import ../helpers { SilentSpeaker, bells_heard, open_game, score_in, text_of }
 import ../sound/speaker { Speaker }
 
@@ -106,4 +106,12 @@ test "the ringer would rather light a lamp than earn more" {
   tab.click("Keep ringing")
   wait(2s)
   expect text_of(tab, ".sky-score h2") == "Olive's Rhyme"
+}
+
+test "Keep ringing is explained to someone who tabs to it" {
+  tab = open_game()
+  tab.press_in("New town", "tab")
+  wait(1s)
+  expect tab.is_focused("Keep ringing")
+  expect tab.texts(role(:tooltip)) == ["The ringer takes the best request each day"]
 }
