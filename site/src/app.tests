@@ -1,4 +1,4 @@
-import test_tabs { css, open_tab, wait }
+import test_tabs { css, open_tab, role, wait }
 import ./helpers { open_game, text_of }
 
 with test_tabs
@@ -31,4 +31,21 @@ test "random clicking breaks nothing" {
   set_time_limit(120s)
   open_game(coins: 20_000, building: :frame, hung: [17, 20, 22], streets_known: 3)
     .run_random_steps(60)
+}
+
+test "tabbing round the page or the tune book shows every tip that a mouse could find" {
+  set_time_limit(120s)
+  tab = open_game()
+  part = each(".game", ".tune-book")
+  if part == ".tune-book" { tab.press("b") }
+  var unseen = "{part} [data-tip]"
+  expect tab.count(css(unseen)) > 0
+  for _ in 0..50 {
+    tab.press("tab")
+    wait(400ms)
+    for tip in tab.texts(role(:tooltip)) { unseen.add(":not([data-tip=\"{tip}\"])") }
+    if tab.count(css(unseen)) == 0 { break }
+  }
+
+  expect tab.count(css(unseen)) == 0
 }
