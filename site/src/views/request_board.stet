@@ -6,14 +6,18 @@ import ../state/stage
 import ./score { Score }
 import ./words { Coins, notes_text }
 
+// The label has this for the pointer, and the switch has it for the keyboard's focus.
+const keep_ringing_tip = "The ringer takes the best request each day"
+
 pub view RequestBoard() {
   <section class="requests" aria-label="Today's requests">
     <header>
       <h2>"Requests, day {saved.game.day}"</h2>
-      <label data-tip="The ringer takes the best request each day">
+      <label data-tip={keep_ringing_tip}>
         <input
           type="checkbox"
           role="switch"
+          data-tip={keep_ringing_tip}
           checked={stage.is_automatic}
           on.change={stage.set_automatic(checked)}
         />
