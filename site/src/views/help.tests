@@ -18,3 +18,11 @@ test "the keys do what the help says" {
   tab.press("b")
   expect tab.is_visible(role(:dialog, "Tune book"))
 }
+
+test "holding M a moment too long still mutes the page" {
+  tab = open_game()
+  tab.key_down("m")
+  tab.key_repeat("m")
+  tab.key_up("m")
+  expect tab.is_visible("Unmute")
+}
