@@ -26,3 +26,21 @@ test "holding M a moment too long still mutes the page" {
   tab.key_up("m")
   expect tab.is_visible("Unmute")
 }
+
+test "holding any shortcut's key does just what tapping it does" {
+  set_time_limit(120s)
+  key = commands[each(0..commands.size)].keys
+  screens = [0, 1].map(repeats => {
+    tab = open_game()
+    tab.store(:local, "muted", none)
+    tab.key_down(key)
+    wait(7s)
+    for _ in 0..repeats { tab.key_repeat(key) }
+    tab.key_up(key)
+    screen = tab.screen()
+    tab.close()
+    screen
+  })
+
+  expect screens[0] == screens[1]
+}
