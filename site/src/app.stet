@@ -53,7 +53,9 @@ fn run(shortcut: Shortcut) {
 view Page() {
   <div
     class="game dark"
-    on.keydown={if @listener.press(event, commands) is some(shortcut) { run(shortcut) }}
+    on.keydown={
+      if @listener.press(event, commands) is some(shortcut) and not event.repeat { run(shortcut) }
+    }
   >
     <TopBar on.open={@overlay = value}/>
     <main>
