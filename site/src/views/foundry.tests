@@ -130,3 +130,13 @@ test "whatever another tab does, the foundry offers a listed job or to keep a be
     expect text_of(tab, "#order").starts_with(tab.value("Job"))
   }
 }
+
+test "a tune that loses its only bell after one note earns one coin" {
+  tab = open_game(hung: [23])
+  tab.click("B5, yours")
+  tab.type("Job", "Melt down B5")
+  tab.click("Ring Hugo's Polka for 9 coins")
+  tab.click(css("#order"))
+  wait(7s)
+  expect text_of(tab, ".outcome") == "1 of 22 notes rang, for 1 coin."
+}
