@@ -21,7 +21,7 @@ fn outcome_text(recital: Recital) -> Text {
   match recital.outcome {
     :ringing => ""
     :paid(coins, is_first_whole) => {
-      earned = "{notes_text(recital.ringing)} rang, for {coins.with_commas()} coins."
+      earned = "{notes_text(recital.ringing)} rang, for {coins.with_noun("coin", "coins")}."
       if is_first_whole { "{earned} {recital.person.name} lights a lamp for you!" } else { earned }
     }
     :practiced => "{notes_text(recital.ringing)} rang. It was only practice."
