@@ -4,10 +4,12 @@ import widgets/dialog
 import widgets/shortcuts
 import widgets/toasts
 import widgets/tooltips
+import ./rules/game { Game }
 import ./scene/scene { Scene }
 import ./sound/speaker { BrowserSpeaker, Speaker }
 import ./state/ropes
 import ./state/saved
+import ./state/shop
 import ./state/stage
 import ./views/foundry { Foundry }
 import ./views/help { Help, Shortcut, commands }
@@ -23,6 +25,9 @@ with Speaker = BrowserSpeaker {}
 claim never uses Speaker.play except [ropes.pull]
 claim never uses speaker.play_stroke except [ropes.pull]
 
+// A rope is pulled only for a tune's own note, the winner's peal or a bell that's picked.
+claim never uses ropes.pull except [stage.strike, stage.celebrate, shop.select]
+
 // Every tune is rung in a key from one of these two, which claim that it's the ringer's.
 claim before stage.ring_through(_, ringing, _) {
   (any saved.begin returned begun { begun.ringing == ringing })
@@ -34,8 +39,20 @@ claim before saved.settle(performance) {
   any stage.ring_through returned rung { performance.ringing == rung }
 }
 
+claim never uses Game.settle except [saved.settle]
+
 // A game is never thrown away without asking.
 claim before saved.move_to_new_town() { dialog.confirm returned true }
+
+// No other code can change or replace what's saved.
+claim never uses Storage.set except [
+  saved.save_first_game,
+  saved.move_to_new_town,
+  saved.order,
+  saved.build,
+  saved.settle,
+  ropes.toggle_sound,
+]
 
 var overlay: Overlay? = none
 var listener = shortcuts.Listener()

@@ -13,7 +13,16 @@ pub table Building | title: Str     | hooks: Int | deepest: BronzePitch | price:
 
 pub Building is Json
 
-pub fn Building.next(self) -> Building? { Building.all.get(Int(self) + 1) }
+pub fn Building.next(self) -> Building? {
+  // None is skipped, and the player can go on building until every bell can be hung.
+  claim if result is some(next) {
+    Int(next) == Int(self) + 1
+  } else {
+    @hooks == 24 and @deepest == 0
+  }
+
+  Building.all.get(Int(self) + 1)
+}
 
 // The smallest building that can bear this bell.
 pub fn needed_for(pitch: BronzePitch) -> Building {
