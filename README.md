@@ -12,6 +12,23 @@ quarter of an hour. The page composes the tunes and synthesizes the bells.
 
 It's written in Stet, whose pages are experimental. It has been tried only in Chromium.
 
+## Open questions for the owner
+
+1. **May buying a bell lower a fee?** The ringer goes by notes, as the spec says. With only C♯4 hung,
+   buying B♭5 makes one tune whole in a high key, and its fee falls from 380 coins to 60. The foundry
+   gives no warning. It could show the change in fees beside the change in notes.
+2. **Should the tune book's *Cheapest fix* count hooks and buildings?** It counts only bronze. So it
+   can name two bells for 168 coins when one hook is free and the next building costs 6,000, although
+   one bell for 640 would do. That's about 1 row in 500. It could prefer what the building can hold.
+3. **Should the player be told of a save that can't be read?** A new game replaces it without a word,
+   and the page has no way to bring back the text that it keeps. If the saved format ever changes, a
+   rollback or a move in an old tab would do this to real games. The page could ask first.
+4. **May a browser that's killed lose the last minute of play?** Stet's `:unsent` storage would
+   prevent that, but the games that are already saved would have to be moved to it.
+5. **Should more saves that were edited by hand be refused?** One that was won on day −5 is accepted.
+   So is one with 2⁶³ − 1 coins, which then gets an error in place of each fee. Refusing such a save
+   would start a new game.
+
 ## How to play
 
 - **Ring one of the day's three requests.** Notes that you don't own are drawn hollow, and are
@@ -36,17 +53,18 @@ Press `?` for help and the keys. The game is saved in the browser.
 - **Every note is shifted equally.** The ringer strikes a note exactly when you own its shifted
   pitch at that moment, and never uses another bell in its place. The timing is only tested.
 - **The speaker is only asked for bells that you own,** which are the bicycle bell and those that
-  are hung. It's asked once for each stroke, unless the page is muted, and no other file can use Web
-  Audio. What it then sounds is only tested.
+  are hung. It's asked once for each stroke, unless the page is muted. Strokes come only from a
+  tune, the winner's peal or picking a bell, and no other file can use Web Audio. What the speaker
+  then sounds, and when, is only tested.
 - **Bronze is counted in whole pounds,** and every pound that you've bought is in a bell, spare, or
   lost in the furnace.
 - **Recasting or melting loses exactly what its quote says,** which is a tenth of the old bell for
   recasting and a fifth for melting, rounded up. You pay 4 coins a pound, and only for the new bronze
   that a job needs. A quote that's out of date is refused, and a refused job changes nothing. That
-  the page draws the same quote that it orders is only tested.
+  the quote that's drawn is the one that reaches these rules is only tested.
 - A job or a building goes through if it's possible and you can pay. A job changes only its own
   bells, your bronze, your coins and the streets that its bell reaches. Building changes only your
-  building and your coins.
+  building and your coins. The buildings come in order, and the last can hold every bell.
 - You never have more bells than hooks, or a bell too deep for your building. The bicycle bell needs
   no hook and can't be melted.
 - There are always three requests. A performance is paid only if it's one of them, with that
@@ -55,8 +73,9 @@ Press `?` for help and the keys. The game is saved in the browser.
   That's just what was offered, unless your bells have changed since.
 - A lamp is lit by a paid performance with no gaps, and by nothing else. No move puts one out or
   loses a street, and the game is won exactly when all 36 are lit.
-- *New town* erases the game only after you've said yes. That nothing else replaces a saved game is
-  only tested.
+- *New town* erases the game only after you've said yes. The only other code that can write to the
+  browser's storage is for the first save, a job, a building, a fee and muting. That each of those
+  saves what it should is only tested.
 
 The claims in app.stet and state/ rest on Stet's experimental model of a page, and are about the
 game as this tab last heard of it. Most claims say nothing of a call that panics, as one would on a
@@ -65,14 +84,15 @@ sum too large for 64 bits, which only a save edited by hand could reach.
 ### Checked as the page runs
 
 A save is checked each time that it's read. It's refused if its bronze doesn't add up, its bells
-don't fit its building, it hasn't three requests, its ending doesn't match its lamps, or a number is
-out of range.
+don't fit its building, it hasn't three requests, or its ending doesn't match its lamps. So is one
+with negative coins or bronze, a day before the first, or a bell, street or person that doesn't exist.
 
 ### Only tested
 
 - The sound. test/listen.mjs presses each bell of the built page in Chromium, and renders what
   reaches the loudspeakers to memory. Each has to be at its own pitch in both ears, audible and
-  unclipped, and silent if it's muted or not owned. Nobody has yet judged it by ear.
+  unclipped, and silent if it's muted, not owned or struck during a simulated phone call. Nobody has
+  yet judged it by ear, or tried a real phone.
 - All that the page shows and draws, and that each control makes the move that it names.
 - Saving, reloading, and two tabs that play at once.
 - That a saved game keeps its tunes. A save holds only its town's seed, so rules/town.tests pins
@@ -85,8 +105,10 @@ out of range.
 
 - The key is chosen as a tune begins. A bell that's cast or melted partway through joins in or drops
   out at once, and the fee is for the notes that really rang.
-- The ringer goes by notes and not by money, so a new high bell can move a tune into a key that
-  pays less.
+- A stroke that has begun rings out, even if you mute the page or melt its bell.
+- While the browser holds the sound back, as in a phone call, the game goes on unheard. Only the
+  latest stroke is played afterward, and only if it's no more than a second late.
+- *New town* stops the tune, and turns off *Keep ringing*, in every tab.
 - A street that has heard your bells goes on sending requests, even if you melt the bell that
   reached it. It pays only for notes that carry to it.
 - A new game is saved as the page opens, and reloading during a tune leaves that day to be rung
