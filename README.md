@@ -12,23 +12,6 @@ quarter of an hour. The page composes the tunes and synthesizes the bells.
 
 It's written in Stet, whose pages are experimental. It has been tried only in Chromium.
 
-## Open questions for the owner
-
-1. **May buying a bell lower a fee?** The ringer goes by notes, as the spec says. With only C♯4 hung,
-   buying B♭5 makes one tune whole in a high key, and its fee falls from 380 coins to 60. The foundry
-   gives no warning. It could show the change in fees beside the change in notes.
-2. **Should the tune book's *Cheapest fix* count hooks and buildings?** It counts only bronze. So it
-   can name two bells for 168 coins when one hook is free and the next building costs 6,000, although
-   one bell for 640 would do. That's about 1 row in 500. It could prefer what the building can hold.
-3. **Should the player be told of a save that can't be read?** A new game replaces it without a word,
-   and the page has no way to bring back the text that it keeps. If the saved format ever changes, a
-   rollback or a move in an old tab would do this to real games. The page could ask first.
-4. **May a browser that's killed lose the last minute of play?** Stet's `:unsent` storage would
-   prevent that, but the games that are already saved would have to be moved to it.
-5. **Should more saves that were edited by hand be refused?** One that was won on day −5 is accepted.
-   So is one with 2⁶³ − 1 coins, which then gets an error in place of each fee. Refusing such a save
-   would start a new game.
-
 ## How to play
 
 - **Ring one of the day's three requests.** Notes that you don't own are drawn hollow, and are
@@ -113,7 +96,24 @@ with negative coins or bronze, a day before the first, or a bell, street or pers
   reached it. It pays only for notes that carry to it.
 - A new game is saved as the page opens, and reloading during a tune leaves that day to be rung
   again. If two tabs ring the same day, the first to finish is paid.
-- A save that can't be read gives a new game. Its text is kept in the browser, as `game.unread`.
+- **A new bell can lower a fee,** since the ringer goes by notes and may move to a higher key. So
+  every bill shows what the tunes now in the tune book would pay together on market day, before the
+  job and after it. Tunes that the job would add aren't counted. If any would pay less, the bill says
+  how many, and names the one that loses the most coins, or the first by title on a tie. The warning
+  never blocks the job.
+- ***Cheapest fix*** costs 4 coins a pound for its new bells, plus every building that it takes to
+  hang them beside the present ones, by hooks and by depth. On a tie, it's the one in the lowest key.
+  Spare bronze, melting and recasting aren't counted, so you may be able to do it for less.
+- **If the save can't be read,** the page says so and offers a new town. Until you say yes, no move
+  can be made and the saved text stays as it is. After a yes, it's kept in the browser as
+  `game.unread`. A tab that's open stops its tune and *Keep ringing*, and asks too. If the save can
+  be read again, the question goes and the tab shows that game.
+
+## Limits
+
+- A browser that's killed may lose the last minute of play.
+- A save that was edited by hand is accepted if it passes the checks above, even one that was won on
+  day −5. So is one with 2⁶³ − 1 coins, which then gets an error in place of each fee.
 
 ## The code
 
