@@ -115,3 +115,26 @@ test "Keep ringing is explained to someone who tabs to it" {
   expect tab.is_focused("Keep ringing")
   expect tab.texts(role(:tooltip)) == ["The ringer takes the best request each day"]
 }
+
+test "a bell that's cast after its note was missed doesn't make the ringing card whole" {
+  tab = open_game(coins: 100)
+  tab.click("Ring Olive's Rhyme for 20 coins")
+  wait(500ms)
+  tab.click(css("#order"))
+  expect text_of(tab, ".covered") == "13 of 20 notes | 17 of 22 notes | 19 of 20 notes"
+  expect score_in(tab, ".playing") == "o.oooooooooooooooooo"
+  wait(7s)
+  expect text_of(tab, ".outcome") == "19 of 20 notes rang, for 38 coins."
+}
+
+test "the ringing card still counts a note whose bell has since been melted" {
+  tab = open_game(hung: [22])
+  tab.type("Job", "Melt down B♭5")
+  tab.click("Ring Olive's Rhyme for 60 coins")
+  wait(500ms)
+  expect text_of(tab, ".playing .covered") == "20 of 20 notes Whole at last!"
+  tab.click(css("#order"))
+  expect text_of(tab, ".playing .covered") == "11 of 20 notes"
+  wait(7s)
+  expect text_of(tab, ".outcome") == "11 of 20 notes rang, for 22 coins."
+}
