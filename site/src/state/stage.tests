@@ -1,5 +1,6 @@
 import test_tabs { css, open_tab, wait }
-import ../helpers { SilentSpeaker, bells_heard, open_game, text_of }
+import ../helpers { SilentSpeaker, bells_heard, open_game, score_in, text_of }
+import ../rules/pitch { BronzePitch }
 import ../sound/speaker { Speaker }
 
 with test_tabs, Speaker = SilentSpeaker {}
@@ -69,4 +70,44 @@ test "whatever a tab was doing, a new town finds it silent and as if it had just
 
   wait(15s)
   expect bells_heard() == heard_so_far and tab.stored(:local, "game") == new_save
+}
+
+test "whatever is done to the bells in mid-tune, its card and the sky show how it will end" {
+  set_time_limit(120s)
+  (hung, key, job) = each(
+    (List<BronzePitch>(), "B♭5", "Cast B♭5"),
+    ([22], "B♭5, yours", "Melt down B♭5"),
+    // After these, the ringer would choose another key for a tune that hadn't begun.
+    ([22], "A♭5", "Cast A♭5"),
+    ([19], "B♭5", "Recast G5 as B♭5"),
+  )
+
+  (tab, founder) = (open_game(coins: 100, hung: hung), open_tab("/"))
+  founder.click(key)
+  founder.type("Job", job)
+  tab.press("3")
+
+  // One note has gone by, or three, or all twenty.
+  wait(each(0s, 500ms, 5900ms))
+  founder.click(css("#order"))
+  drawings = [".playing", ".sky-score"].map(part => score_in(tab, part))
+  promise = text_of(tab, ".playing .covered")
+
+  wait(7s)
+  rung = score_in(tab, ".sky-score")
+  expect drawings == [rung, rung]
+  lamp = if text_of(tab, "#delighted") == "1 of 36" { " Whole at last!" } else { "" }
+  expect promise == "{rung.bytes.count(mark => mark == 'o')} of 20 notes{lamp}"
+}
+
+test "a tune that another tab has overtaken leaves the next day's cards as they'd be without it" {
+  tab = open_game(coins: 100)
+  tab.press(each("1", "2", "3"))
+  wait(500ms)
+  tab.click(css("#order"))
+
+  // The same three people ask again.
+  game = tab.stored(:local, "game") else panic("nothing was saved")
+  tab.store(:local, "game", game.replace(`"day":1`, `"day":2`))
+  expect text_of(tab, ".requests") == text_of(open_tab("/"), ".requests")
 }

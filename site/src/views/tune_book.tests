@@ -1,4 +1,4 @@
-import test_tabs { css, wait }
+import test_tabs { css, open_tab, wait }
 import ../helpers { SilentSpeaker, bells_heard, open_game, score_in, text_of }
 import ../sound/speaker { Speaker }
 
@@ -50,4 +50,18 @@ test "no tune's drawing or button is cut off" {
   (book, button) = (tab.bounding_box(css("dialog")), tab.bounding_box("Practice Olive's Rhyme"))
   expect button.x + button.width < book.x + book.width - 20.0
   expect not tab.overflows_horizontally(css("td:has(.drawing)"))
+}
+
+test "the book follows a request or practice as it's rung, and then shows the bells as they are" {
+  set_time_limit(120s)
+  (tab, founder) = (open_game(coins: 100), open_tab("/"))
+  presses: List<Text> =
+    each(["Ring Olive's Rhyme for 20 coins", "Tune book"], ["Tune book", "Practice Olive's Rhyme"])
+
+  for button in presses { tab.click(button) }
+  wait(500ms)
+  founder.click(css("#order"))
+  expect score_in(tab, "tr:has(.heard)") == "o.oooooooooooooooooo"
+  wait(7s)
+  expect tab.count(css("dialog .silent")) == 5 + 6 + 7
 }
