@@ -56,6 +56,8 @@ Press `?` for help and the keys. The game is saved in the browser.
   That's just what was offered, unless your bells have changed since.
 - A lamp is lit by a paid performance with no gaps, and by nothing else. No move puts one out or
   loses a street, and the game is won exactly when all 36 are lit.
+- An offer promises a lamp exactly when its notes would light one. That a ringing request's card is
+  given the notes of that performance is only tested.
 - *New town* erases the game only after you've said yes. The only other code that can write to the
   browser's storage is for the first save, a job, a building, a fee and muting. That each of those
   saves what it should is only tested.
@@ -88,6 +90,8 @@ with negative coins or bronze, a day before the first, or a bell, street or pers
 
 - The key is chosen as a tune begins. A bell that's cast or melted partway through joins in or drops
   out at once, and the fee is for the notes that really rang.
+- While a request is ringing, its card shows the notes that have rung, and those still to come that
+  the present bells will ring in its key. So does a ringing tune's drawing in the tune book.
 - A stroke that has begun rings out, even if you mute the page or melt its bell.
 - While the browser holds the sound back, as in a phone call, the game goes on unheard. Only the
   latest stroke is played afterward, and only if it's no more than a second late.

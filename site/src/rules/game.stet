@@ -131,6 +131,10 @@ pub fn Game.begin(self, request: Request, people: [Person]) -> Performance {
   Performance { seed: @seed, day: @day, request, ringing }
 }
 
+pub fn Game.is_day_of(self, performance: Performance) -> Bool {
+  performance.seed == @seed and performance.day == @day
+}
+
 pub data NotRequested {}
 
 // Collects the fee for the notes that really rang, and starts the next day.
@@ -157,7 +161,7 @@ pub fn Game.settle(edit self, performance: Performance, people: [Person]) {
           and not performance.ringing.strokes.has(none))
   }
 
-  if performance.seed != @seed or performance.day != @day { fail Refusal.out_of_date }
+  if not @is_day_of(performance) { fail Refusal.out_of_date }
   Performance { request, ringing, .. } = performance
   if not @requests.has(request) or ringing.notes != people[request.person].tune.notes {
     fail NotRequested {}

@@ -1,6 +1,6 @@
 // Today's requests, with how each would sound and what it would pay on the bells as they are.
 import ./fees { fee, is_whole }
-import ./game { Game }
+import ./game { Game, Performance }
 import ./requests { Request }
 import ./ringer { Ringing, rehearse }
 import ./town { Person }
@@ -16,10 +16,14 @@ pub fn offers(game: Game, people: [Person]) -> List<Offer> {
 
   game.requests.map(request => {
     person = people[request.person]
-    ringing = rehearse(person.tune.notes, game.tower.bells())
-    would_delight = is_whole(ringing.strokes) and not game.delighted.has(person.id)
-    Offer { request, person, ringing, fee: fee(ringing.strokes, request.occasion), would_delight }
+    offer_for(game, request, person, rehearse(person.tune.notes, game.tower.bells()))
   })
+}
+
+// What a request comes to, if it ends with these strokes.
+pub fn offer_for(game: Game, request: Request, person: Person, ringing: Ringing) -> Offer {
+  would_delight = is_whole(ringing.strokes) and not game.delighted.has(request.person)
+  Offer { request, person, ringing, fee: fee(ringing.strokes, request.occasion), would_delight }
 }
 
 // Left alone, the ringer takes a request that would delight someone, or else the best fee.
@@ -40,4 +44,16 @@ pub fn pays_as_offered(take game: Game, position: Size, people: [Person]) -> Boo
   begun = game.begin(offer.request, people)
   game.settle(begun.rung_as(begun.ringing.finished_on(game.tower.bells())), people)
   game.coins == coins_before + offer.fee
+}
+
+// Nor this, which proves that a card promises a lamp exactly when its strokes would light one.
+pub fn lights_as_promised(take game: Game, performance: Performance, people: [Person]) -> Bool {
+  require performance.ringing.is_over()
+  claim if succeeds { result }
+
+  id = performance.request.person
+  offer = offer_for(game, performance.request, people[id], performance.ringing)
+  was_lit = game.delighted.has(id)
+  game.settle(performance, people)
+  offer.would_delight == (game.delighted.has(id) and not was_lit)
 }

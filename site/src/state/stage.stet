@@ -15,11 +15,25 @@ pub data Recital { person: Person, ringing: Ringing, outcome: Outcome = :ringing
 
 pub var recital: Recital? = none
 
-// How many notes of this person's tune have gone by, if it's being rung now.
-pub fn progress_of(id: PersonId) -> Int? {
+// The request that was taken last, as it was before its first note.
+var taken: Performance? = none
+
+// How this person's tune has gone so far, if it's being rung now.
+pub fn progress_of(id: PersonId) -> Ringing? {
   current = try @recital
   if current.person.id != id or current.outcome != :ringing { return none }
-  current.ringing.strokes.size
+  current.ringing
+}
+
+// The same for one of today's requests. Another tab may have ended the day in the middle of the
+// tune, and if the same person has asked again, that's a new request.
+pub fn progress_of_request(request: Request) -> Ringing? {
+  begun = try @taken
+  if not perform.running or begun.request != request or not saved.game.is_day_of(begun) {
+    return none
+  }
+
+  progress_of(request.person)
 }
 
 // Rings the next note, on the bells that are there at this moment.
@@ -65,6 +79,7 @@ pub action perform(request: Request) {
   practice.stop()
   celebrate.stop()
   begun = saved.begin(request)
+  @taken = begun
   person = saved.people[request.person]
   ringing = await ring_through(person, begun.ringing, is_paid: true)
   @recital = Recital { person, ringing, outcome: collect_fee(begun.rung_as(ringing)) }

@@ -1,6 +1,6 @@
 // Today's requests, of which the player rings one.
 import icons { Icon }
-import ../rules/offers { Offer, offers }
+import ../rules/offers { Offer, offer_for, offers }
 import ../state/saved
 import ../state/stage
 import ./score { Score }
@@ -25,15 +25,23 @@ pub view RequestBoard() {
       </label>
     </header>
     <ul>
-      for i, offer in offers(saved.game, saved.people) key i { <RequestCard offer={offer}/> }
+      for i, offer in offers(saved.game, saved.people) key i { <RequestCard rehearsed={offer}/> }
     </ul>
   </section>
 }
 
-view RequestCard(offer: Offer) {
-  live occasion = offer.request.occasion
-  live title = offer.person.tune_title()
-  live is_playing = stage.perform.running and stage.recital?.person.id == offer.person.id
+view RequestCard(rehearsed: Offer) {
+  // Once a request has begun, its key is settled, and so are the notes that have gone by.
+  live progress = stage.progress_of_request(rehearsed.request)
+  live offer = if @progress is some(so_far) {
+    offer_for(saved.game, rehearsed.request, rehearsed.person, so_far.finished_on(saved.bells))
+  } else {
+    rehearsed
+  }
+
+  live occasion = @offer.request.occasion
+  live title = @offer.person.tune_title()
+  live is_playing = @progress is not none
 
   <li class="request {@occasion.name}" class.playing={@is_playing}>
     <div class="about">
@@ -45,16 +53,16 @@ view RequestCard(offer: Offer) {
     </div>
     <button
       class="primary"
-      aria-label="Ring {@title} for {offer.fee.with_noun("coin", "coins")}"
+      aria-label="Ring {@title} for {@offer.fee.with_noun("coin", "coins")}"
       aria-disabled={stage.perform.running}
-      on.click={stage.perform(offer.request)}
+      on.click={stage.perform(@offer.request)}
     >
-      if @is_playing { "Ringing…" } else { "Ring " <Coins count={offer.fee}/> }
+      if @is_playing { "Ringing…" } else { "Ring " <Coins count={@offer.fee}/> }
     </button>
-    <Score ringing={offer.ringing}/>
+    <Score ringing={@offer.ringing}/>
     <p class="covered">
-      {notes_text(offer.ringing)}
-      if offer.would_delight { <strong>" Whole at last!"</strong> }
+      {notes_text(@offer.ringing)}
+      if @offer.would_delight { <strong>" Whole at last!"</strong> }
     </p>
   </li>
 }

@@ -71,14 +71,15 @@ pub view TuneBook(on.close) {
 
 view Cell(entry: Entry, field: Str) {
   live person = saved.people[entry.id]
+  live progress = stage.progress_of(entry.id)
 
   match field {
     "title" => <span class="tune-title">{entry.title}</span>
     "street" => "{@person.street.title}"
     "score" => <div class="drawing">
       <Score
-        ringing={rehearse(@person.tune.notes, saved.bells)}
-        played={stage.progress_of(entry.id)}
+        ringing={@progress?.finished_on(saved.bells) else rehearse(@person.tune.notes, saved.bells)}
+        played={@progress?.strokes.size}
       />
     </div>
     "gaps" => <span class="gaps">"{entry.gaps}"</span>
