@@ -45,6 +45,9 @@ Press `?` for help and the keys. The game is saved in the browser.
   recasting and a fifth for melting, rounded up. You pay 4 coins a pound, and only for the new bronze
   that a job needs. A quote that's out of date is refused, and a refused job changes nothing. That
   the quote that's drawn is the one that reaches these rules is only tested.
+- **The fees that are forecast for a job are just what those tunes pay on market day,** before it
+  and once it's done. The forecast counts every tune that would pay less, and names the one that
+  loses most. That the bill draws this, for the tune book's tunes and its own job, is only tested.
 - A job or a building goes through if it's possible and you can pay. A job changes only its own
   bells, your bronze, your coins and the streets that its bell reaches. Building changes only your
   building and your coins. The buildings come in order, and the last can hold every bell.

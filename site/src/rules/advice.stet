@@ -21,9 +21,7 @@ pub fn coverage(people: [Person], bells: Bells) -> Coverage {
 
 // Either figure may be negative, if the job melts a bell.
 pub fn gain(people: [Person], bells: Bells, job: Job) -> Coverage {
-  var changed: Bells = bells.filter(bell => bell != job.old_bell())
-  if job.new_bell() is some(bell) { changed.push(bell) }
-  (before, after) = (coverage(people, bells), coverage(people, changed))
+  (before, after) = (coverage(people, bells), coverage(people, job.applied_to(bells)))
   Coverage {
     whole_tunes: after.whole_tunes - before.whole_tunes,
     notes: after.notes - before.notes,

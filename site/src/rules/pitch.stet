@@ -11,6 +11,16 @@ pub type BronzePitch = Int where 0 <= it < bicycle_bell
 
 pub type Bells = List<Int> where it.all(bell => 0 <= bell <= bicycle_bell)
 
+// The pitches that pass a test, from the deepest up.
+pub fn bells_where(is_wanted: fn(Pitch) -> Bool) -> Bells {
+  var bells: Bells = []
+  for pitch in 0..=bicycle_bell {
+    if is_wanted(pitch) { bells.push(pitch) }
+  }
+
+  bells
+}
+
 pub type Pounds = Int where it >= 0
 
 const letters: List<Text> = ["C", "C♯", "D", "E♭", "E", "F", "F♯", "G", "A♭", "A", "B♭", "B"]

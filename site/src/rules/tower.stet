@@ -1,7 +1,7 @@
 // The player's bells and bronze, and the foundry's work on them.
 import json { Json }
 import ./building { Building }
-import ./pitch { Bells, BronzePitch, Pounds, bicycle_bell, weight }
+import ./pitch { Bells, BronzePitch, Pounds, bells_where, bicycle_bell, weight }
 
 pub const coins_per_pound = 4
 
@@ -30,18 +30,14 @@ pub fn Tower.owns(self, pitch: Int) -> Bool {
 
 // All the bells that can be rung, from the deepest up.
 pub fn Tower.bells(self) -> Bells {
+  claim result == range_list(0, bicycle_bell + 1).filter(pitch => @owns(pitch))
   claim every pitch: Int { result.has(pitch) == @owns(pitch) }
   claim every bell: BronzePitch { result.has(bell) == @hung.has(bell) }
 
   // No amount of melting leaves the player with nothing to ring.
   claim result.has(bicycle_bell)
 
-  var bells: Bells = []
-  for pitch in 0..=bicycle_bell {
-    if @owns(pitch) { bells.push(pitch) }
-  }
-
-  bells
+  bells_where(pitch => @owns(pitch))
 }
 
 pub type Job = cast(BronzePitch) | melt(BronzePitch) | recast(from: BronzePitch, to: BronzePitch)
@@ -58,6 +54,14 @@ pub fn Job.new_bell(self) -> BronzePitch? {
     :cast(bell) | :recast(_, bell) => bell
     :melt(_) => none
   }
+}
+
+// The bells that there would be after this job, from the deepest up.
+pub fn Job.applied_to(self, bells: Bells) -> Bells {
+  claim result == range_list(0, bicycle_bell + 1)
+    .filter(pitch => pitch == @new_bell() or bells.has(pitch) and pitch != @old_bell())
+
+  bells_where(pitch => pitch == @new_bell() or bells.has(pitch) and pitch != @old_bell())
 }
 
 // Pouring straight into a new mold wastes less than melting down to ingots does.
@@ -151,6 +155,7 @@ pub fn Tower.work(edit self, quote: Quote) {
   claim if fails { identical(self, old self) }
   claim if succeeds { @bronze() == old @bronze() + quote.bought - quote.lost }
   claim if succeeds { @follows_from(old self, quote) }
+  claim if succeeds { @bells() == quote.job.applied_to(old @bells()) }
 
   if @obstacle(quote.job) is some(refusal) { fail refusal }
   if quote != @quote(quote.job) { fail Refusal.out_of_date }

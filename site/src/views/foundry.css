@@ -1,7 +1,7 @@
 .foundry {
   display: flex;
   flex-direction: column;
-  min-height: 280px;
+  min-height: 290px;
   padding: 12px 14px 14px;
   border: 1px solid var(--border);
   border-radius: 12px;
@@ -18,5 +18,8 @@ dl div { display: flex; justify-content: space-between; }
 dt { margin: 0; font-weight: 400; color: var(--muted-foreground); }
 dd { margin: 0; font-variant-numeric: tabular-nums; color: var(--foreground); }
 .loss > * { color: var(--worse); }
+.fees { display: flex; justify-content: space-between; gap: 8px; margin-top: 4px; padding-top: 4px; border-top: 1px solid var(--border); }
+.fees span { font-variant-numeric: tabular-nums; white-space: nowrap; color: var(--foreground); }
+.fee-warning { display: grid; grid-template-columns: auto 1fr; align-items: center; gap: 8px; margin-top: 4px; color: var(--worse); }
 .problem { min-height: 1.5em; margin: 2px 0 4px; text-align: center; color: #ffe7ae; }
 .idle { margin: auto 2rem; text-align: center; }

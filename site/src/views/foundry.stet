@@ -1,6 +1,8 @@
 // The selected bell, and a quote for casting, recasting or melting it.
+import icons { Icon }
 import ../rules/advice { gain, jobs_for }
 import ../rules/building { needed_for }
+import ../rules/forecast { Forecast, fee_changes, forecast }
 import ../rules/pitch { BronzePitch, Pitch, note_name, weight }
 import ../rules/streets { Street, reach, takings }
 import ../rules/tower { Job, Quote, coins_per_pound }
@@ -36,6 +38,13 @@ fn hindrance(quote: Quote) -> Text? {
   if obstacle == :no_hook { return "Every hook is taken. Recast a bell, or build." }
   short = quote.price() - saved.game.coins
   if short > 0 { "You need {short.with_noun("more coin", "more coins")}." } else { none }
+}
+
+fn warning_text(fees: Forecast) -> Text? {
+  worst = try fees.worst
+  fall = "from {worst.before.with_commas()} to {worst.after.with_commas()} coins"
+  if fees.paying_less == 1 { return "1 tune would pay less: {worst.title}, {fall}." }
+  "{fees.paying_less} tunes would pay less. {worst.title} loses most, {fall}."
 }
 
 pub view Foundry() {
@@ -87,6 +96,7 @@ view JobChoice(bell: BronzePitch, is_owned: Bool) {
 // The button orders the very quote that's drawn, and the rules refuse one that's out of date.
 view Bill(quote: Quote) {
   live problem = hindrance(quote)
+  live fees = forecast(fee_changes(saved.known_people, saved.bells, quote.job))
 
   <dl>
     if quote.job.old_bell() is some(bell) {
@@ -98,6 +108,15 @@ view Bill(quote: Quote) {
       <dt>"Spare bronze"</dt><dd>"{pounds(saved.tower.yard)} → {pounds(quote.yard_after)}"</dd>
     </div>
   </dl>
+  <p class="fees">
+    "Tune book's market day fees "
+    <span>"{@fees.before.with_commas()} → {@fees.after.with_commas()} coins"</span>
+  </p>
+  <div role="status">
+    if warning_text(@fees) is some(warning) {
+      <p class="fee-warning"><Icon name={icons.triangle_alert}/>{warning}</p>
+    }
+  </div>
   <p class="problem">{@problem else ""}</p>
   <button id="order" class="primary" disabled={@problem is not none} on.click={shop.order(quote)}>
     "{job_title(quote.job)} "

@@ -140,3 +140,45 @@ test "a tune that loses its only bell after one note earns one coin" {
   wait(7s)
   expect text_of(tab, ".outcome") == "1 of 22 notes rang, for 1 coin."
 }
+
+test "a bill shows the tune book's fees before and after, and warns only if a tune pays less" {
+  tab = open_game(coins: 100)
+  expect text_of(tab, ".fees, .fee-warning") == "Tune book's market day fees 78 → 144 coins"
+  tab.click(css("#order"))
+  tab.type("Job", "Melt down B♭5")
+  expect text_of(tab, ".fees span") == "144 → 78 coins"
+  expect text_of(tab, ".fee-warning")
+    == "3 tunes would pay less. Olive's Rhyme loses most, from 60 to 20 coins."
+}
+
+test "a bill warns of one tune's loss, although the total goes up" {
+  tab = open_game(hung: [20], streets_known: 2)
+  expect text_of(tab, ".fees span") == "338 → 477 coins"
+  expect text_of(tab, ".fee-warning") == "1 tune would pay less: Otto's Rhyme, from 28 to 26 coins."
+}
+
+test "a bell that cuts the fees is warned of, and one press still casts it" {
+  tab = open_game(coins: 52, building: :tower, hung: [1], streets_known: 8)
+  expect text_of(tab, ".fees span") == "10,526 → 1,810 coins"
+  expect text_of(tab, ".fee-warning")
+    == "30 tunes would pay less. Cyril's Jig loses most, from 532 to 52 coins."
+  tab.click(css("#order"))
+  expect text_of(tab, "#coins") == "0" and text_of(tab, ".owned b") == "C♯4 | B♭5 | C6"
+}
+
+test "a recasting's bill leaves out the tunes that its bell would bring in" {
+  tab = open_game(hung: [22])
+  tab.type("Job", "Recast B♭5 as G5")
+
+  // G5 reaches Mill Lane. In the first four tunes it rings 10 + 8 + 12 + 5 notes, and C6 rings 9.
+  expect text_of(tab, ".fees span") == "144 → 158 coins"
+}
+
+test "the longest bill fits a phone" {
+  tab = open_game(building: :tower, hung: List.filled_by(23, i => i), streets_known: 9)
+  tab.resize(320, 700)
+  tab.click("B5")
+  tab.type("Job", "Recast C4 as B5")
+  expect tab.is_visible(css(".fee-warning"))
+  for part in ["html", ".foundry"] { expect not tab.overflows_horizontally(css(part)) }
+}
