@@ -48,6 +48,9 @@ Press `?` for help and the keys. The game is saved in the browser.
 - **The fees that are forecast for a job are just what those tunes pay on market day,** before it
   and once it's done. The forecast counts every tune that would pay less, and names the one that
   loses most. That the bill draws this, for the tune book's tunes and its own job, is only tested.
+- ***Cheapest fix* names new bells that complete the tune, and a building that holds them** beside
+  the present ones. No other bells and building would cost less, or the same in a lower key. That
+  its cost is what building and casting them really charges, with no spare bronze, is only tested.
 - A job or a building goes through if it's possible and you can pay. A job changes only its own
   bells, your bronze, your coins and the streets that its bell reaches. Building changes only your
   building and your coins. The buildings come in order, and the last can hold every bell.
@@ -85,7 +88,7 @@ with negative coins or bronze, a day before the first, or a bell, street or pers
 - Saving, reloading, and two tabs that play at once.
 - That a saved game keeps its tunes. A save holds only its town's seed, so rules/town.tests pins
   every name and note in 102 towns. A new composer would have to keep this one for old saves.
-- The shape of the tunes, the advice in the rack and the tune book, and who asks each day.
+- The shape of the tunes, the tunes and notes that a job is said to add, and who asks each day.
 - The figures in the tables of weights, buildings, streets and rates, which the proofs take as given.
 - A player who follows the advice wins in 60 to 100 days, in the five towns that were tried.
 

@@ -1,9 +1,8 @@
 // What a change of bells would do for the town's tunes, so that the player can compare choices.
-import ./pitch { Bells, BronzePitch, bicycle_bell, weight }
+import ./pitch { Bells, BronzePitch, bicycle_bell }
 import ./ringer { best_fit }
 import ./tower { Job, Tower }
 import ./town { Person }
-import ./tune { Note }
 
 // How much of the town's music can be rung, or how much more could be.
 pub data Coverage { whole_tunes: Int = 0, notes: Int = 0 }
@@ -38,18 +37,4 @@ pub fn jobs_for(tower: Tower, bell: BronzePitch) -> List<Job> {
   }
 
   jobs
-}
-
-// The lightest set of new bells that would make this tune whole, in any key.
-pub fn cheapest_completion(notes: [Note], bells: Bells) -> List<BronzePitch> {
-  pitches = Set.of(notes.map(note => note.pitch)).keys().sorted()
-  (some(lowest), some(highest)) = (pitches.first(), pitches.last()) else return []
-
-  var choices = List<List<BronzePitch>>()
-  for shift in -lowest..=bicycle_bell - highest {
-    needed = pitches.filter_map(pitch => BronzePitch.of(pitch + shift))
-    choices.push(needed.filter(bell => not bells.has(bell)))
-  }
-
-  choices.min_by(missing => missing.sum(weight)) else panic("a tune fits in its own key")
 }

@@ -2,7 +2,7 @@ import ./game { Game }
 import ./offers { ringers_choice }
 import ./pitch { Pitch }
 import ./town { townspeople }
-import ./tune { Tune }
+import ./tune { Note, Tune }
 
 fn person_who_hums(pitches: [Pitch]) -> Person {
   tune = Tune { notes: pitches.map(pitch => Note { pitch, ticks: 1 }), keynote: 0, dance: :jig }
@@ -16,12 +16,6 @@ test "a job's gain counts tunes and notes, and what's lost with a melted bell" {
   expect gain(people, [24], :cast(23)) == Coverage {}
   expect gain(people, [22, 24], :recast(22, 21)) == Coverage { whole_tunes: 0, notes: -1 }
   expect gain(people, [22, 24], :melt(22)) == Coverage { whole_tunes: -1, notes: -2 }
-}
-
-test "two light bells are a cheaper fix than one heavy one" {
-  notes = person_who_hums([0, 2, 4, 2]).tune.notes
-  expect cheapest_completion(notes, [3, 5, 24]) == [20, 22]
-  expect cheapest_completion(notes, [3, 5, 7, 24]).is_empty()
 }
 
 // Saves up for the bell that adds most, or for the next building when there's no room for one.

@@ -3,8 +3,8 @@ import fields
 import icons { Icon }
 import extra/data_table
 import widgets/dialog
-import ../rules/advice { cheapest_completion }
 import ../rules/fees { notes_rung }
+import ../rules/fix { cheapest_fix }
 import ../rules/pitch { note_name }
 import ../rules/ringer { rehearse }
 import ../rules/streets { Street }
@@ -12,6 +12,7 @@ import ../rules/town { Person, PersonId, population }
 import ../state/saved
 import ../state/stage
 import ./score { Score }
+import ./words { Coins }
 
 data Entry { id: PersonId, title: Text, street: Street, gaps: Int, is_heard: Bool }
 
@@ -28,17 +29,13 @@ fn entry_for(person: Person) -> Entry {
   }
 }
 
-fn lacking_text(person: Person) -> Text {
-  cheapest_completion(person.tune.notes, saved.bells).map(bell => note_name(bell)).join(" ")
-}
-
 pub view TuneBook(on.close) {
   live columns = [
     data_table.column("title", "Tune", width: 135),
     data_table.column("street", "Street", width: 125),
-    data_table.column("score", "On your bells", width: 250, has_data: false),
+    data_table.column("score", "On your bells", width: 216, has_data: false),
     data_table.column("gaps", "Gaps", width: 92),
-    data_table.column("lacking", "Cheapest fix", width: 144, cell_class: "wrap", has_data: false),
+    data_table.column("lacking", "Cheapest fix", width: 178, cell_class: "wrap", has_data: false),
     data_table.column("is_heard", "Heard whole", width: 140),
     data_table.actions_column("Practice"),
   ]
@@ -83,7 +80,7 @@ view Cell(entry: Entry, field: Str) {
       />
     </div>
     "gaps" => <span class="gaps">"{entry.gaps}"</span>
-    "lacking" => <span class="lacking">{lacking_text(@person)}</span>
+    "lacking" => <CheapestFix person={@person}/>
     "is_heard" => if entry.is_heard {
       <span class="lamp">"Yes"</span>
     } else {
@@ -99,4 +96,18 @@ view Cell(entry: Entry, field: Str) {
       <Icon name={icons.play}/>
     </button>
   }
+}
+
+view CheapestFix(person: Person) {
+  live fix = cheapest_fix(person.tune.notes, saved.tower)
+
+  <div class="fix">
+    <span class="lacking">{@fix.bells.map(bell => note_name(bell)).join(" ")}</span>
+    if not @fix.bells.is_empty() {
+      <small>
+        <Coins count={@fix.cost(saved.tower.building)}/>
+        if @fix.building != saved.tower.building { " with a {@fix.building.title}" }
+      </small>
+    }
+  </div>
 }

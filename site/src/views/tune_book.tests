@@ -1,4 +1,4 @@
-import test_tabs { css, open_tab, wait }
+import test_tabs { BrowserTab, css, open_tab, wait }
 import ../helpers { SilentSpeaker, bells_heard, open_game, score_in, text_of }
 import ../sound/speaker { Speaker }
 
@@ -64,4 +64,22 @@ test "the book follows a request or practice as it's rung, and then shows the be
   expect score_in(tab, "tr:has(.heard)") == "o.oooooooooooooooooo"
   wait(7s)
   expect tab.count(css("dialog .silent")) == 5 + 6 + 7
+}
+
+fn fix_for(tab: BrowserTab, title: Str) -> Text {
+  text_of(tab, "tr:has([aria-label=\"Practice {title}\"]) .fix")
+}
+
+test "the cheapest fix is a heavier bell, if that saves a building" {
+  tab = open_game(building: :handcart, hung: [15, 16, 17], streets_known: 4)
+  tab.click("Tune book")
+  expect fix_for(tab, "Otto's Rhyme") == "F♯5 128 coins"
+}
+
+test "a fix names the building that it needs, and its cost includes those on the way" {
+  tab = open_game(hung: [20, 22], streets_known: 2)
+  tab.click("Tune book")
+  expect fix_for(tab, "Mabel's Waltz") == "B5 240 coins with a handcart"
+  expect fix_for(tab, "Dot's Polka") == "F5 G5 A5 1,424 coins with a timber frame"
+  expect fix_for(tab, "Olive's Rhyme") == ""
 }
