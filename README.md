@@ -64,9 +64,10 @@ Press `?` for help and the keys. The game is saved in the browser.
   loses a street, and the game is won exactly when all 36 are lit.
 - An offer promises a lamp exactly when its notes would light one. That a ringing request's card is
   given the notes of that performance is only tested.
-- *New town* erases the game only after you've said yes. The only other code that can write to the
+- *New town* erases the game only after you've said yes, and the code that sets an unreadable save
+  aside can only be reached by that question's yes. The only other code that can write to the
   browser's storage is for the first save, a job, a building, a fee and muting. That each of those
-  saves what it should is only tested.
+  saves what it should, and that they and *New town* leave an unreadable save alone, is only tested.
 
 The claims in app.stet and state/ rest on Stet's experimental model of a page, and are about the
 game as this tab last heard of it. Most claims say nothing of a call that panics, as one would on a
@@ -117,7 +118,8 @@ with negative coins or bronze, a day before the first, or a bell, street or pers
 - **If the save can't be read,** the page says so and offers a new town. Until you say yes, no move
   can be made and the saved text stays as it is. After a yes, it's kept in the browser as
   `game.unread`. A tab that's open stops its tune and *Keep ringing*, and asks too. If the save can
-  be read again, the question goes and the tab shows that game.
+  be read again, the question goes and the tab shows that game. If the browser is too full to set the
+  text aside, it stays where it is, and the new town is played unsaved.
 
 ## Limits
 

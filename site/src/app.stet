@@ -18,6 +18,7 @@ import ./views/request_board { RequestBoard }
 import ./views/sky_score { SkyScore }
 import ./views/top_bar { Overlay, TopBar }
 import ./views/tune_book { TuneBook }
+import ./views/unreadable_save { UnreadableSave }
 
 with Speaker = BrowserSpeaker {}
 
@@ -43,21 +44,30 @@ claim never uses Game.settle except [saved.settle]
 
 // A game is never thrown away without asking.
 claim before saved.move_to_new_town() { dialog.confirm returned true }
+claim never uses saved.replace_unreadable except [unreadable_save.say_yes]
 
 // No other code can change or replace what's saved.
 claim never uses Storage.set except [
   saved.save_first_game,
   saved.move_to_new_town,
-  saved.order,
-  saved.build,
-  saved.settle,
+  saved.replace_unreadable,
+  saved.make_move,
   ropes.toggle_sound,
 ]
+
+claim never uses saved.make_move except [saved.order, saved.build, saved.settle]
 
 var overlay: Overlay? = none
 var listener = shortcuts.Listener()
 
+task close_overlay {
+  run while saved.is_unreadable
+
+  @overlay = none
+}
+
 fn run(shortcut: Shortcut) {
+  if saved.is_unreadable { return }
   match shortcut {
     :ring(position) => stage.perform(saved.game.requests.get(position) else return)
     :keep_ringing => stage.set_automatic(not stage.is_automatic)
@@ -74,13 +84,17 @@ view Page() {
       if @listener.press(event, commands) is some(shortcut) and not event.repeat { run(shortcut) }
     }
   >
-    <TopBar on.open={@overlay = value}/>
-    <main>
-      <div class="stage"><Scene/><SkyScore/></div>
-      <RequestBoard/>
-      <Rack/>
-      <Foundry/>
-    </main>
+    if saved.is_unreadable {
+      <UnreadableSave/>
+    } else {
+      <TopBar on.open={@overlay = value}/>
+      <main>
+        <div class="stage"><Scene/><SkyScore/></div>
+        <RequestBoard/>
+        <Rack/>
+        <Foundry/>
+      </main>
+    }
     if @overlay == :tune_book { <TuneBook on.close={@overlay = none}/> }
     if @overlay == :help { <Help on.close={@overlay = none}/> }
     <dialog.ConfirmDialog/>

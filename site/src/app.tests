@@ -22,8 +22,9 @@ test "the page fits a phone and a tablet" {
   expect not tab.overflows_horizontally(css("html"))
 }
 
-test "a save that can't be read gives a new game" {
+test "a save that can't be read gives a new game, after a yes" {
   tab = open_game(coins: -5)
+  tab.click("Start a new town")
   expect text_of(tab, "#coins") == "35" and tab.count(css(".request")) == 3
 }
 

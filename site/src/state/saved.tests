@@ -1,13 +1,23 @@
 import test_tabs { BrowserTab, css, open_blank_tab, open_tab, wait }
-import ../helpers { SilentSpeaker, open_game, open_save, text_of }
+import ../helpers { SilentSpeaker, bells_heard, open_game, open_save, text_of }
 import ../sound/speaker { Speaker }
 
 with test_tabs, Speaker = SilentSpeaker {}
 
 fn board(tab: BrowserTab) -> Text { text_of(tab, ".requests h2, .request h3, .covered") }
 
+fn is_asking(tab: BrowserTab) -> Bool {
+  text_of(tab, "h2, main, dialog button") == "Your saved game can't be read | Start a new town"
+}
+
+fn say_yes_to(unreadable: Str) -> BrowserTab {
+  tab = open_save(unreadable)
+  tab.click("Start a new town")
+  tab
+}
+
 test "a reload before the first fee leaves the same day to be rung in the same town" {
-  tab = if each(true, false) { open_tab("/") } else { open_save("not a game") }
+  tab = if each(true, false) { open_tab("/") } else { say_yes_to("not a game") }
   first_seen = board(tab)
   tab.reload()
   expect board(tab) == first_seen
@@ -32,11 +42,11 @@ test "opening the page leaves a saved game as it was" {
 }
 
 test "a save that can't be read is set aside, and not lost" {
-  expect open_save("not a game").stored(:local, "game.unread") == "not a game"
+  expect say_yes_to("not a game").stored(:local, "game.unread") == "not a game"
 }
 
 test "a save with no requests gives a new game, which can be played" {
-  tab = open_save(`{"seed":1}`)
+  tab = say_yes_to(`{"seed":1}`)
   expect tab.count(css(".request")) == 3
   tab.click(css(".wedding button"))
   wait(15s)
@@ -71,4 +81,118 @@ test "a tune from the old town isn't paid in the new one that another tab has mo
   wait(7s)
   expect text_of(ringer, ".sky-score h2") == "One bicycle bell, and a town full of tunes"
   expect text_of(ringer, "header dd") == "35 | 0 lb | 0 of 36" and board(ringer) == board(mover)
+}
+
+test "every tab asks about a save that can't be read, until one of them says yes" {
+  first = open_game()
+  first.click("Keep ringing")
+  wait(2s)
+  first.store(:local, "game", "garbage")
+  heard_so_far = bells_heard()
+  second = open_tab("/")
+  expect is_asking(first) and is_asking(second)
+
+  wait(1m)
+  for tab in [first, second] {
+    for key in ["1", "k", "escape", "escape", "enter", "space"] { tab.press(key) }
+  }
+
+  second.reload()
+  expect is_asking(first) and is_asking(second)
+  expect first.stored(:local, "game") == "garbage" and first.stored(:local, "game.unread") is none
+
+  second.click("Start a new town")
+  wait(1m)
+  for tab in [first, second] {
+    expect text_of(tab, "#coins, .requests h2") == "35 | Requests, day 1"
+    expect not tab.is_checked("Keep ringing")
+  }
+
+  expect board(first) == board(second) and bells_heard() == heard_so_far
+  expect first.stored(:local, "game.unread") == "garbage"
+}
+
+test "any kind of save that can't be read is asked about, and left as it is" {
+  text = each("", " ", "null", "[]", `{"seed":1}`, `{"seed":1,"coi`)
+  tab = open_save(text)
+  expect is_asking(tab) and tab.stored(:local, "game") == text
+}
+
+test "if the save can be read again, its game is back, with nothing left going on" {
+  set_time_limit(120s)
+  tab = if each(true, false) { open_tab("/") } else { open_game(coins: 500, hung: [22]) }
+  (text, screen) = (tab.stored(:local, "game"), tab.screen())
+  tab.click("Keep ringing")
+  wait(2s)
+  tab.click(each("Help", "New town"))
+  tab.store(:local, "game", "garbage")
+  heard_so_far = bells_heard()
+  wait(15s)
+  expect is_asking(tab)
+
+  tab.store(:local, "game", text)
+  tab.hover(css("h1"))  // Left on a button, the pointer would bring up its tip.
+  wait(15s)
+  expect tab.screen() == screen and bells_heard() == heard_so_far
+}
+
+test "no move replaces an unreadable save that its tab hasn't heard of" {
+  set_time_limit(120s)
+  tab = open_game(coins: 500)
+  tab.store(:local, "game", "garbage", is_heard: false)
+  presses: List<Text> = each(
+    ["#order"],
+    [".rack header button"],
+    [".wedding button"],
+    [`[aria-label="New town"]`, "dialog .danger"],
+  )
+
+  for button in presses { tab.click(css(button)) }
+  wait(15s)
+  expect tab.stored(:local, "game") == "garbage" and is_asking(tab)
+}
+
+test "a yes doesn't replace a game that its tab hasn't heard of" {
+  tab = open_game(coins: 500)
+  text = tab.stored(:local, "game")
+  tab.store(:local, "game", "garbage")
+  tab.store(:local, "game", text, is_heard: false)
+  tab.click("Start a new town")
+  expect tab.stored(:local, "game") == text and text_of(tab, "#coins") == "500"
+}
+
+test "with no room to set a save aside, a yes leaves it there and the new town can be played" {
+  tab = open_save("garbage")
+  tab.set_storage_full(true)
+  tab.click("Start a new town")
+  for _ in 0..2 {
+    tab.press("1")
+    wait(15s)
+  }
+
+  expect text_of(tab, ".requests h2") == "Requests, day 3"
+  expect tab.stored(:local, "game") == "garbage"
+
+  // That yes was for this text alone.
+  tab.set_storage_full(false)
+  is_heard = each(true, false)
+  tab.store(:local, "game", "other garbage", is_heard: is_heard)
+  expect tab.is_visible("Start a new town") == is_heard
+  tab.press("1")
+  wait(15s)
+  expect tab.stored(:local, "game") == "other garbage" and tab.is_visible("Start a new town")
+}
+
+test "a tab whose last move couldn't be saved still asks, when the save turns unreadable" {
+  tab = open_game()
+  tab.set_storage_full(true)
+  tab.press("1")
+  wait(15s)
+  tab.set_storage_full(false)
+  tab.store(:local, "game", "garbage", is_heard: each(true, false))
+  tab.press("1")
+  wait(15s)
+  expect tab.stored(:local, "game") == "garbage" and tab.is_visible("Start a new town")
+  tab.click("Start a new town")
+  expect tab.stored(:local, "game.unread") == "garbage" and board(tab) == board(open_tab("/"))
 }

@@ -79,8 +79,8 @@ pub action perform(request: Request) {
   practice.stop()
   celebrate.stop()
   begun = saved.begin(request)
-  @taken = begun
   person = saved.people[request.person]
+  @taken = begun
   ringing = await ring_through(person, begun.ringing, is_paid: true)
   @recital = Recital { person, ringing, outcome: collect_fee(begun.rung_as(ringing)) }
   if saved.game.won_on == begun.day { celebrate() }
@@ -120,9 +120,10 @@ task carry_on {
   perform(ringers_choice(saved.game, saved.people) else return)
 }
 
-// Nothing carries over into a new town, whichever tab moved there.
-task clear_for_new_town {
-  restart on saved.town_seed
+// Nothing carries over into a new town, whichever tab moved there, or past a save that can't be
+// read.
+task clear_stage {
+  restart on saved.town_seed, saved.is_unreadable
 
   perform.stop()
   practice.stop()

@@ -24,6 +24,13 @@ action start_over() {
   }
 }
 
+// That question was about a game that the player could see.
+task withdraw_question {
+  run while saved.is_unreadable
+
+  start_over.stop()
+}
+
 pub view TopBar(on.open: Overlay) {
   <header>
     <h1><Icon name={icons.bell_ring}/>"A Tower of Bells"</h1>
