@@ -12,6 +12,7 @@ pub fn offers(game: Game, people: [Person]) -> List<Offer> {
   claim every offer in result {
     offer.ringing == rehearse(people[offer.request.person].tune.notes, game.tower.bells())
       and offer.fee == fee(offer.ringing.strokes, offer.request.occasion)
+      and offer == offer_for(game, offer.request, offer.person, offer.ringing)
   }
 
   game.requests.map(request => {
