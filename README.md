@@ -22,8 +22,30 @@ It's written in Stet, whose pages are experimental. It has been tried only in Ch
 - **Recast or melt a bell** when your hooks are full, or build the next thing to hang them from: a
   handcart, a timber frame, a brick belfry, and at last the great tower.
 - **Open the tune book** to see what each tune lacks, and to practice it for no fee.
+- **Book a grand wedding** when you're invited, and retune for it. Rung whole, it wins a purse.
 
 Press `?` for help and the keys. The game is saved in the browser.
+
+## Grand weddings
+
+- **The invitation.** Once any lamp is lit, each new day with no invitation or booking standing brings
+  one, if anyone qualifies. They're in the tune book, have an unlit lamp, and have never invited you.
+  Their tune has gaps, but the present building could ring it whole with the right bells. The one
+  with the most gaps invites you, or the first by title on a tie.
+- **Its terms.** The wedding is three days later, and its purse is 300 coins times the street's
+  number. You can book on the invitation's day or the next, for a pledge of a third of the purse, and
+  can't take that back. Otherwise it lapses, at no cost.
+- **Getting ready.** Of the keys whose bells would fit the present building if it were empty, take
+  the one whose missing bells weigh least, or the lowest on a tie. The card names those that are
+  missing, and the rack marks all of that key's bronze bells. Every bill shows how many of the tune's
+  notes would ring, before the job and after. That person's ordinary requests go on as usual.
+- **The day.** The grand wedding is the first request, and the other two are other people's, for
+  market day. It earns the ordinary wedding fee. If every note rings, you also get the purse and your
+  pledge back, and the house wears bunting for good. If a note is missed, or you're paid for another
+  request, the pledge is lost. Either way the booking ends.
+- ***Keep ringing*** never books. On the day it takes the grand wedding if that would be whole, and
+  otherwise switches itself off and says why.
+- **Winning** takes only the 36 lamps, and leaves a booking standing.
 
 ## Its rules
 
