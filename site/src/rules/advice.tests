@@ -1,5 +1,7 @@
+import codec
+import sha256 { Sha256 }
 import ./game { Game }
-import ./offers { ringers_choice }
+import ./offers { offers, ringers_choice }
 import ./pitch { Pitch }
 import ./town { townspeople }
 import ./tune { Note, Tune }
@@ -52,4 +54,26 @@ test "a player who follows the advice wins in 60 to 100 days" {
   }
 
   expect game.is_won() and game.day >= 60
+}
+
+// The fingerprint was taken from the game as it was before it had grand weddings.
+test "a player who never books gets the requests and fees that there have always been" {
+  set_time_limit(120s)
+  var fingerprint = Sha256()
+  for seed in 1..=3 {
+    people = townspeople(seed)
+    var game = Game(seed, people)
+    for _ in 0..100 {
+      for offer in offers(game, people) {
+        fingerprint.add("{offer.request.person} {offer.request.occasion.name} {offer.fee}, ")
+      }
+
+      ring_for_a_day(edit game, people)
+      fingerprint.add("{game.coins}\n")
+      follow_advice(edit game, people)
+    }
+  }
+
+  expect codec.hex(fingerprint.digest())
+    == "38b7da87b8485406262a08526b7d9ed9a8db3259ba31fad467fedf5c074c7254"
 }
