@@ -25,7 +25,7 @@ pub fn Fix.cost(self, present: Building) -> Int {
     + Building.all.sum(it => if Int(present) < Int(it) <= Int(@building) { it.price } else { 0 })
 }
 
-fn missing_bells(notes: [Note], tower: Tower, shift: Shift) -> List<BronzePitch> {
+pub fn missing_bells(notes: [Note], tower: Tower, shift: Shift) -> List<BronzePitch> {
   claim result.all_distinct(it => it)
   claim every bell: BronzePitch {
     result.has(bell) == (not tower.owns(bell) and any note in notes { note.pitch + shift == bell })
@@ -104,7 +104,7 @@ pub fn cheapest_fix(notes: [Note], tower: Tower) -> Fix {
   best
 }
 
-proof fn part_is_lighter(part: [BronzePitch], whole: [BronzePitch]) {
+pub proof fn part_is_lighter(part: [BronzePitch], whole: [BronzePitch]) {
   require part.all_distinct(it => it) and every bell in part { whole.has(bell) }
   claim part.size <= whole.size and part.sum(weight) <= whole.sum(weight)
 

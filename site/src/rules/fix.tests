@@ -1,31 +1,7 @@
 import ./fees { is_whole }
-import ./pitch { Pitch }
+import ./helpers { build_up, notes_at, tower_with }
 import ./ringer { rehearse }
 import ./town { PersonId, townspeople }
-
-fn notes_at(pitches: [Pitch]) -> List<Note> { pitches.map(pitch => Note { pitch, ticks: 1 }) }
-
-// Returns what the buildings cost.
-fn build_up(edit tower: Tower, building: Building) -> Int {
-  var spent = 0
-  while tower.building != building {
-    tower.move_to(tower.building.next() else panic("that building has been passed"))
-    spent += tower.building.price
-  }
-
-  spent
-}
-
-// Hangs those of the bells that the building can take.
-fn tower_with(building: Building, bells: [BronzePitch]) -> Tower {
-  var tower = Tower()
-  _ = build_up(edit tower, building)
-  for bell in bells {
-    if tower.obstacle(:cast(bell)) is none { tower.work(tower.quote(:cast(bell))) }
-  }
-
-  tower
-}
 
 test "two light bells are a cheaper fix than one heavy one" {
   notes = notes_at([0, 2, 4, 2])

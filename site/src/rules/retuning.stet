@@ -1,0 +1,93 @@
+// How to make a tune whole in the present building, by recasting other bells if need be.
+import ./building { Building }
+import ./fees { is_whole }
+import ./fix { missing_bells }
+import ./pitch { BronzePitch, bicycle_bell, weight }
+import ./ringer { Shift, rehearse }
+import ./tower { Tower }
+import ./tune { Note }
+
+// A key, and all of the bronze bells that the tune uses in it, whether they're hung or not.
+pub data Retuning { shift: Shift, bells: List<BronzePitch> }
+
+// Whether the building would hold these bells if it were empty, and no note is then missing.
+pub spec fn Retuning.fits(self, notes: [Note], building: Building) -> Bool {
+  @bells.size <= building.hooks
+    and (every bell in @bells { bell >= building.deepest })
+    and every note in notes {
+      note.pitch + @shift == bicycle_bell or any bell in @bells { bell == note.pitch + @shift }
+    }
+}
+
+pub fn Retuning.lacking(self, tower: Tower) -> List<BronzePitch> {
+  claim every bell: BronzePitch {
+    result.has(bell) == (@bells.has(bell) and not tower.hung.has(bell))
+  }
+
+  @bells.filter(bell => not tower.hung.has(bell))
+}
+
+pub fn Retuning.pounds_lacking(self, tower: Tower) -> Int { @lacking(tower).sum(weight) }
+
+pub spec fn Retuning.is_as_good_as(self, other: Retuning, tower: Tower) -> Bool {
+  saving = other.pounds_lacking(tower) - @pounds_lacking(tower)
+  saving > 0 or saving == 0 and @shift <= other.shift
+}
+
+fn retuning_in_key(notes: [Note], tower: Tower, shift: Shift) -> Retuning? {
+  claim if result is some(found) {
+    found.shift == shift and found.fits(notes, tower.building) and every bell in found.bells {
+      any note in notes { note.pitch + shift == bell }
+    }
+  }
+
+  claim every other: Retuning {
+    if other.shift == shift and other.fits(notes, tower.building) {
+      result is some(found) and found.pounds_lacking(tower) <= other.pounds_lacking(tower)
+    }
+  }
+
+  building = tower.building
+  if not notes.all(note => building.deepest <= note.pitch + shift <= bicycle_bell) { return none }
+  bells = missing_bells(notes, Tower(), shift)
+  if bells.size > building.hooks { return none }
+  Retuning { shift, bells }
+}
+
+// This is none if no bells would let the building ring the tune whole.
+pub fn lightest_retuning(notes: [Note], tower: Tower) -> Retuning? {
+  claim if result is some(best) {
+    best.fits(notes, tower.building) and every bell in best.bells {
+      any note in notes { note.pitch + best.shift == bell }
+    }
+  }
+
+  // No other key that fits lacks less bronze, or as little and is lower.
+  claim every other: Retuning {
+    if other.fits(notes, tower.building) {
+      result is some(best) and best.is_as_good_as(other, tower)
+    }
+  }
+
+  var lightest: Retuning? = none
+  for shift in -bicycle_bell..=bicycle_bell {
+    found = retuning_in_key(notes, tower, shift) else continue
+    if lightest is some(best) and best.pounds_lacking(tower) <= found.pounds_lacking(tower) {
+      continue
+    }
+
+    lightest = found
+  }
+
+  lightest
+}
+
+// Nothing calls this. It's here to prove that once those bells are hung, the ringer rings the tune
+// whole, whatever else is hung.
+pub fn makes_whole(notes: [Note], tower: Tower, retuned: Tower) -> Bool {
+  claim result
+
+  best = lightest_retuning(notes, tower) else return true
+  not best.bells.all(bell => retuned.hung.has(bell))
+    or is_whole(rehearse(notes, retuned.bells()).strokes)
+}
