@@ -8,6 +8,7 @@ import ./ringer { Ringing, is_ringers_key }
 import ./streets { Street, reach }
 import ./tower { Quote, Refusal, Tower }
 import ./town { Person, PersonId, people_per_street, population }
+import ./wedding { Wedding, days_of_notice, next_inviter }
 
 type Coins = Int where it >= 0
 type StreetCount = Int where 1 <= it <= population / people_per_street
@@ -24,6 +25,10 @@ pub type Game {
   pub readonly delighted: Set<PersonId> = Set(),
   // The day on which the last of them did.
   pub readonly won_on: Int? = none,
+  // The invitation that stands.
+  pub readonly wedding: Wedding? = none,
+  // Everyone who has ever invited the player.
+  pub readonly inviters: Set<PersonId> = Set(),
 }
   // A save that breaks one of these can't be read. Ringing a request is the only way to end a day,
   // so a game with none could never go on.
@@ -57,6 +62,15 @@ pub fn Game.is_won(self) -> Bool { @won_on is not none }
 fn Game.deal_requests(edit self, people: [Person]) {
   var rng = random.stream(@seed, @day)
   @requests = deal(edit rng, people[..@people_known()], @tower.bells(), @delighted)
+}
+
+// Each morning, an invitation may lapse, and another may come.
+fn Game.open_the_post(edit self, people: [Person]) {
+  if @wedding is some(standing) and standing.stands_on(@day) { return }
+  @wedding = none
+  inviter = next_inviter(people[..@people_known()], @tower, @delighted, @inviters) else return
+  @inviters.add(inviter.id)
+  @wedding = Wedding { person: inviter.id, day: @day + days_of_notice }
 }
 
 // Pays for a job at the foundry, on just the terms that the player was shown.
@@ -172,4 +186,5 @@ pub fn Game.settle(edit self, performance: Performance, people: [Person]) {
   if @delighted.size == population and @won_on is none { @won_on = @day }
   @day += 1
   @deal_requests(people)
+  @open_the_post(people)
 }

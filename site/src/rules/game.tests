@@ -1,12 +1,8 @@
 import ./fees { Occasion }
+import ./helpers { rung_through }
 import ./town { townspeople }
 
 fn game_with(coins: Coins) -> Game { Game { ..Game(1, townspeople(1)), coins } }
-
-fn rung_through(game: Game, request: Request, people: [Person]) -> Performance {
-  begun = game.begin(request, people)
-  begun.rung_as(begun.ringing.finished_on(game.tower.bells()))
-}
 
 test "a new game has three requests from the nearest street, and one is a wedding" (seed: Int) {
   requests = Game(seed, townspeople(seed)).requests

@@ -1,7 +1,10 @@
 // What the tests of several rules share.
 import ./building { Building }
+import ./game { Game, Performance }
 import ./pitch { BronzePitch, Pitch }
+import ./requests { Request }
 import ./tower { Tower }
+import ./town { Person }
 import ./tune { Note }
 
 pub fn notes_at(pitches: [Pitch]) -> List<Note> { pitches.map(pitch => Note { pitch, ticks: 1 }) }
@@ -26,4 +29,9 @@ pub fn tower_with(building: Building, bells: [BronzePitch]) -> Tower {
   }
 
   tower
+}
+
+pub fn rung_through(game: Game, request: Request, people: [Person]) -> Performance {
+  begun = game.begin(request, people)
+  begun.rung_as(begun.ringing.finished_on(game.tower.bells()))
 }
