@@ -65,7 +65,7 @@ test "a player who never books gets the requests and fees that there have always
     var game = Game(seed, people)
     for _ in 0..100 {
       for offer in offers(game, people) {
-        fingerprint.add("{offer.request.person} {offer.request.occasion.name} {offer.fee}, ")
+        fingerprint.add("{offer.request.person} {offer.request.occasion.name} {offer.total()}, ")
       }
 
       ring_for_a_day(edit game, people)

@@ -4,7 +4,7 @@ import random
 import ./building { Building }
 import ./fees { fee, is_whole }
 import ./requests { Request, deal, requests_per_day }
-import ./ringer { Ringing, is_ringers_key }
+import ./ringer { Ringing, Stroke, is_ringers_key }
 import ./streets { Street, reach }
 import ./tower { Quote, Refusal, Tower }
 import ./town { Person, PersonId, people_per_street, population }
@@ -25,16 +25,26 @@ pub type Game {
   pub readonly delighted: Set<PersonId> = Set(),
   // The day on which the last of them did.
   pub readonly won_on: Int? = none,
-  // The invitation that stands.
+  // The invitation or the booking that stands.
   pub readonly wedding: Wedding? = none,
   // Everyone who has ever invited the player.
   pub readonly inviters: Set<PersonId> = Set(),
+  // Those of them whose grand weddings were rung whole.
+  pub readonly bunting: Set<PersonId> = Set(),
 }
   // A save that breaks one of these can't be read. Ringing a request is the only way to end a day,
   // so a game with none could never go on.
   claim @requests.size == requests_per_day
   claim @day >= 1
   claim (@won_on is not none) == (@delighted.size >= population)
+  claim every person in @bunting { @inviters.has(person) and @delighted.has(person) }
+  // A wedding is never left over, or held again, and on its day it's there to be rung.
+  claim if @wedding is some(standing) {
+    standing.stands_on(@day)
+      and @inviters.has(standing.person)
+      and not @bunting.has(standing.person)
+      and (standing.day != @day or @requests.first() == standing.request())
+  }
   // No move, even one that's added later, changes the town or takes back what has been achieved.
   claim every method { @seed == old @seed and @day >= old @day }
   claim every method { @streets_known >= old @streets_known }
@@ -43,6 +53,12 @@ pub type Game {
   }
   claim every method {
     if (old @won_on) is not none { @won_on == old @won_on }
+  }
+  claim every method {
+    every person in old @inviters { @inviters.has(person) }
+  }
+  claim every method {
+    every person in old @bunting { @bunting.has(person) }
   }
 
 pub Game is Json
@@ -59,18 +75,50 @@ pub fn Game.people_known(self) -> Size { @streets_known * people_per_street }
 
 pub fn Game.is_won(self) -> Bool { @won_on is not none }
 
-fn Game.deal_requests(edit self, people: [Person]) {
-  var rng = random.stream(@seed, @day)
-  @requests = deal(edit rng, people[..@people_known()], @tower.bells(), @delighted)
+// The booking, if this is its day.
+pub fn Game.todays_wedding(self) -> Wedding? {
+  standing = try @wedding
+  if standing.day == @day { standing } else { none }
 }
 
-// Each morning, an invitation may lapse, and another may come.
-fn Game.open_the_post(edit self, people: [Person]) {
-  if @wedding is some(standing) and standing.stands_on(@day) { return }
-  @wedding = none
-  inviter = next_inviter(people[..@people_known()], @tower, @delighted, @inviters) else return
-  @inviters.add(inviter.id)
-  @wedding = Wedding { person: inviter.id, day: @day + days_of_notice }
+// What a request that ends with these strokes wins, on top of its fee.
+pub fn Game.prize(self, request: Request, strokes: [Stroke]) -> Int {
+  grand = @todays_wedding() else return 0
+  if request == grand.request() and is_whole(strokes) { grand.purse() + grand.pledge() } else { 0 }
+}
+
+fn Game.start_next_day(edit self, people: [Person]) {
+  known = people[..@people_known()]
+  @day += 1
+  var rng = random.stream(@seed, @day)
+  @requests = deal(edit rng, known, @tower.bells(), @delighted)
+
+  if @wedding is some(standing) and standing.stands_on(@day) {
+    if standing.day == @day { @requests = standing.ahead_of(@requests) }
+  } else if next_inviter(known, @tower, @delighted, @inviters) is some(inviter) {
+    @inviters.add(inviter.id)
+    @wedding = Wedding { person: inviter.id, day: @day + days_of_notice }
+  } else {
+    @wedding = none
+  }
+}
+
+// Pays the pledge for the invitation that the player was shown, in the town that they saw it in.
+pub fn Game.book(edit self, seed: Int, shown: Wedding) {
+  spec is_current = seed == old @seed and old @wedding == shown and not shown.is_booked
+  claim succeeds == (is_current and shown.pledge() <= old @coins)
+  claim if fails { identical(self, old self) }
+  claim if succeeds {
+    @coins == old @coins - shown.pledge() and @wedding == Wedding { ..shown, is_booked: true }
+  }
+
+  claim if succeeds { shown.day - 3 <= @day <= shown.day - 2 }
+  claim identical(self, Game { ..old self, coins: @coins, wedding: @wedding })
+
+  if seed != @seed or @wedding != shown or shown.is_booked { fail Refusal.out_of_date }
+  if shown.pledge() > @coins { fail Refusal.too_dear }
+  @coins -= shown.pledge()
+  @wedding = Wedding { ..shown, is_booked: true }
 }
 
 // Pays for a job at the foundry, on just the terms that the player was shown.
@@ -151,7 +199,7 @@ pub fn Game.is_day_of(self, performance: Performance) -> Bool {
 
 pub data NotRequested {}
 
-// Collects the fee for the notes that really rang, and starts the next day.
+// Collects the fee and any prize for the notes that really rang, and starts the next day.
 pub fn Game.settle(edit self, performance: Performance, people: [Person]) {
   require performance.ringing.is_over()
   spec is_today = performance.seed == old @seed and performance.day == old @day
@@ -159,9 +207,40 @@ pub fn Game.settle(edit self, performance: Performance, people: [Person]) {
     and people.get(performance.request.person)?.tune.notes == performance.ringing.notes
   claim succeeds == (is_today and was_asked_for)
   claim if fails { identical(self, old self) } else { @day == old @day + 1 }
-  claim if succeeds {
-    @coins == old @coins + fee(performance.ringing.strokes, performance.request.occasion)
+
+  // The pledge comes back, with the purse and bunting, exactly when a booked wedding is rung whole
+  // on its day. Nothing else adds to a fee, and losing a pledge takes nothing from one.
+  spec is_grand_and_whole = old @wedding is some(booked)
+    and booked.is_booked
+    and booked.day == old @day
+    and performance.request == Request { person: booked.person, occasion: :wedding }
+    and not performance.ringing.strokes.has(none)
+  spec extra = if is_grand_and_whole and old @wedding is some(won) {
+    won.purse() + won.pledge()
+  } else {
+    0
   }
+
+  claim if succeeds {
+    @coins == old @coins + fee(performance.ringing.strokes, performance.request.occasion) + extra
+  }
+
+  claim every person: PersonId {
+    @bunting.has(person)
+      == ((old @bunting).has(person)
+        or succeeds and is_grand_and_whole and person == performance.request.person)
+  }
+
+  // An invitation or a booking stays as it is until its time is up. Then the next one comes.
+  claim if old @wedding is some(standing) and standing.stands_on(@day) {
+    @wedding == standing
+  } else if succeeds {
+    inviter = next_inviter(people[..@people_known()], @tower, @delighted, old @inviters)
+    @wedding?.person == inviter?.id
+      and if @wedding is some(fresh) { fresh.day == @day + 3 and not fresh.is_booked }
+  }
+
+  claim every person in @inviters { (old @inviters).has(person) or @wedding?.person == person }
 
   claim identical(@tower, old @tower) and @streets_known == old @streets_known
   claim @won_on == old @won_on or @won_on == old @day
@@ -181,10 +260,10 @@ pub fn Game.settle(edit self, performance: Performance, people: [Person]) {
     fail NotRequested {}
   }
 
-  @coins += fee(ringing.strokes, request.occasion)
+  prize = @prize(request, ringing.strokes)
+  @coins += fee(ringing.strokes, request.occasion) + prize
   if is_whole(ringing.strokes) { @delighted.add(request.person) }
   if @delighted.size == population and @won_on is none { @won_on = @day }
-  @day += 1
-  @deal_requests(people)
-  @open_the_post(people)
+  @start_next_day(people)
+  if prize > 0 { @bunting.add(request.person) }
 }

@@ -59,7 +59,7 @@ test "someone whose tune has become whole asks for it the next morning" (seed: I
   people = townspeople(seed)
   var game = Game { ..Game(seed, people), coins: 100 }
   game.order(game.tower.quote(:cast(22)))
-  game.deal_requests(people)
+  game.start_next_day(people)
   expect game.requests[0].person == 0
   game.settle(rung_through(game, game.requests[0], people), people)
   expect game.delighted.keys() == [0]

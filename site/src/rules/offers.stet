@@ -5,7 +5,16 @@ import ./requests { Request }
 import ./ringer { Ringing, rehearse }
 import ./town { Person }
 
-pub data Offer { request: Request, person: Person, ringing: Ringing, fee: Int, would_delight: Bool }
+pub data Offer {
+  request: Request,
+  person: Person,
+  ringing: Ringing,
+  fee: Int,
+  prize: Int,
+  would_delight: Bool,
+}
+
+pub fn Offer.total(self) -> Int { @fee + @prize }
 
 pub fn offers(game: Game, people: [Person]) -> List<Offer> {
   claim result.map(offer => offer.request) == game.requests
@@ -24,12 +33,32 @@ pub fn offers(game: Game, people: [Person]) -> List<Offer> {
 // What a request comes to, if it ends with these strokes.
 pub fn offer_for(game: Game, request: Request, person: Person, ringing: Ringing) -> Offer {
   would_delight = is_whole(ringing.strokes) and not game.delighted.has(request.person)
-  Offer { request, person, ringing, fee: fee(ringing.strokes, request.occasion), would_delight }
+  prize = game.prize(request, ringing.strokes)
+  Offer {
+    request,
+    person,
+    ringing,
+    fee: fee(ringing.strokes, request.occasion),
+    prize,
+    would_delight,
+  }
 }
 
-// Left alone, the ringer takes a request that would delight someone, or else the best fee.
+// Left alone, the ringer takes a request that would delight someone, or else the best fee. On
+// a grand wedding's day it's that or nothing, since only the player may give up a pledge.
 pub fn ringers_choice(game: Game, people: [Person]) -> Request? {
-  claim result is some(request) and game.requests.has(request)
+  claim if result is some(request) { game.requests.has(request) }
+  claim if game.wedding is some(booked) and booked.day == game.day {
+    has_gaps = rehearse(people[booked.person].tune.notes, game.tower.bells()).strokes.has(none)
+    if has_gaps { result is none } else { result == booked.request() }
+  } else {
+    result is not none
+  }
+
+  if game.todays_wedding() is some(grand) {
+    ringing = rehearse(people[grand.person].tune.notes, game.tower.bells())
+    return if is_whole(ringing.strokes) { grand.request() } else { none }
+  }
 
   offers(game, people).max_by(offer => (offer.would_delight, offer.fee))?.request
 }
@@ -44,7 +73,7 @@ pub fn pays_as_offered(take game: Game, position: Size, people: [Person]) -> Boo
   coins_before = game.coins
   begun = game.begin(offer.request, people)
   game.settle(begun.rung_as(begun.ringing.finished_on(game.tower.bells())), people)
-  game.coins == coins_before + offer.fee
+  game.coins == coins_before + offer.total()
 }
 
 // Nor this, which proves that a card promises a lamp exactly when its strokes would light one.

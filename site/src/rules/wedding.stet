@@ -1,5 +1,6 @@
 // A grand wedding, which is known ahead, and who invites the player to one.
 import json { Json }
+import ./requests { Request, requests_per_day }
 import ./retuning { lightest_retuning }
 import ./ringer { best_fit }
 import ./tower { Tower }
@@ -10,7 +11,8 @@ const purse_per_street = 300
 
 type WeddingDay = Int where it > days_of_notice
 
-pub data Wedding { person: PersonId, day: WeddingDay }
+// Until it's booked, it's only an invitation.
+pub data Wedding { person: PersonId, day: WeddingDay, is_booked: Bool = false }
 
 pub Wedding is Json
 
@@ -30,7 +32,23 @@ pub fn Wedding.invited_on(self) -> Int { @day - days_of_notice }
 
 pub fn Wedding.last_day_to_book(self) -> Int { @invited_on() + 1 }
 
-pub fn Wedding.stands_on(self, day: Int) -> Bool { @invited_on() <= day <= @last_day_to_book() }
+pub fn Wedding.stands_on(self, day: Int) -> Bool {
+  claim result == (@day - 3 <= day <= @day and (@is_booked or day <= @day - 2))
+
+  @invited_on() <= day <= if @is_booked { @day } else { @last_day_to_book() }
+}
+
+pub fn Wedding.request(self) -> Request { Request { person: @person, occasion: :wedding } }
+
+// On its day the wedding comes first, and two of the others who'd have asked come for market day.
+pub fn Wedding.ahead_of(self, take usual: List<Request>) -> List<Request> {
+  require usual.size == requests_per_day
+  claim result.size == requests_per_day and result[0] == @request()
+  claim every other in result[1..] { other.occasion == :market }
+
+  _ = usual.remove(usual.find_where(it => it.person == @person) else (requests_per_day - 1))
+  [@request()] + usual.map(it => Request { ..it, occasion: :market })
+}
 
 pub fn gaps(person: Person, tower: Tower) -> Int {
   person.tune.notes.size - best_fit(person.tune.notes, tower.bells()).notes_covered
