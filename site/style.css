@@ -19,6 +19,7 @@ html, body { background: #12132a; }
   --primary: #f0bd5a;
   --primary-foreground: #271a05;
   --gold: #f6c865;
+  --rose: #f5a9bd;
   --gap-color: #a9a8d8;
   --better: #8fe0b0;
   --worse: #ffa694;
@@ -44,6 +45,11 @@ h2, h3 { font-family: var(--font-heading); letter-spacing: 0; }
 .toasts { --toasts-inset: auto auto 1rem 1rem; }
 
 .coins { display: inline-flex; align-items: center; gap: 3px; font-variant-numeric: tabular-nums; }
+
+/* A wedding's card goes between the town and the rack, and the foundry stands beside both. */
+@media (width >= 960px) {
+  main:has(.wedding-card) .foundry { grid-area: 2 / 2 / span 2; }
+}
 
 @media (width < 960px) {
   .game { padding-inline: 10px; }

@@ -19,6 +19,7 @@ import ./views/sky_score { SkyScore }
 import ./views/top_bar { Overlay, TopBar }
 import ./views/tune_book { TuneBook }
 import ./views/unreadable_save { UnreadableSave }
+import ./views/wedding_card { WeddingCard }
 
 with Speaker = BrowserSpeaker {}
 
@@ -55,7 +56,7 @@ claim never uses Storage.set except [
   ropes.toggle_sound,
 ]
 
-claim never uses saved.make_move except [saved.order, saved.build, saved.settle]
+claim never uses saved.make_move except [saved.order, saved.build, saved.book, saved.settle]
 
 var overlay: Overlay? = none
 var listener = shortcuts.Listener()
@@ -91,6 +92,10 @@ view Page() {
       <main>
         <div class="stage"><Scene/><SkyScore/></div>
         <RequestBoard/>
+        if saved.wedding is some(wedding) {
+          // With a new card, a press that was begun on one invitation can't end on the next.
+          <WeddingCard key={wedding.person} wedding={wedding}/>
+        }
         <Rack/>
         <Foundry/>
       </main>

@@ -7,7 +7,7 @@
 //   3 Hugo's Polka, in F♯    2 0 2 0 2 -3 -3 0 2 0 2   2 0 2 0 2 -3 -3 2 0 -3 0
 //   4 Otto's Rhyme, in E     3 3 0 2 3 3 2 2           3 3 0 2 3 2 0 0
 import json
-import test_tabs { BrowserTab, css, open_blank_tab }
+import test_tabs { BrowserTab, css, open_blank_tab, wait }
 import ./rules/building { Building }
 import ./rules/pitch { BronzePitch, Pitch, weight }
 import ./sound/speaker { Speaker }
@@ -36,6 +36,14 @@ pub fn open_game(
     """
 
   open_save(saved)
+}
+
+// Day 2, with 400 coins, A♭5 and B♭5, and an invitation to Otto's wedding on day 5.
+pub fn open_ottos_invitation() -> BrowserTab {
+  tab = open_game(coins: 310, hung: [20, 22], streets_known: 2)
+  tab.click("Ring Olive's Rhyme for 90 coins")
+  wait(7s)
+  tab
 }
 
 pub fn open_save(saved: Str) -> BrowserTab {

@@ -5,9 +5,11 @@ import ../rules/building { Building }
 import ../rules/game { Game, Performance }
 import ../rules/pitch { Pitch, bicycle_bell }
 import ../rules/requests { Request }
+import ../rules/retuning { Retuning, lightest_retuning }
 import ../rules/ringer { Ringing, is_ringers_key }
 import ../rules/tower { Quote, Refusal }
 import ../rules/town { Person, townspeople }
+import ../rules/wedding { Wedding }
 
 fn new_game() -> Game {
   seed = Random.below(1_000_000_000)
@@ -55,10 +57,17 @@ pub live town_seed = @game.seed
 live known_count = @game.people_known()
 pub live streets_known = @game.streets_known
 pub live tower = @game.tower
+pub live wedding = @game.wedding
 
 pub live people = townspeople(@town_seed)
 pub live known_people: List<Person> = @people[..@known_count]
 pub live bells = @tower.bells()
+
+pub live retuning: Retuning? = if @wedding is some(standing) {
+  lightest_retuning(@people[standing.person].tune.notes, @tower)
+} else {
+  none
+}
 
 pub fn move_to_new_town() {
   if may_save() { @slot.set(new_game()) }
@@ -89,6 +98,8 @@ fn make_move<E>(change: pure fn(edit Game) fails E) {
 pub fn order(quote: Quote) { make_move(it => it.order(quote)) }
 
 pub fn build(building: Building) { make_move(it => it.build(building)) }
+
+pub fn book(seed: Int, shown: Wedding) { make_move(it => it.book(seed, shown)) }
 
 pub fn begin(request: Request) -> Performance {
   spec notes = townspeople(old @game.seed)[request.person].tune.notes

@@ -5,6 +5,7 @@ import ../rules/pitch { Pitch }
 import ../rules/streets { Street }
 import ../rules/tower { Quote }
 import ../rules/town { people_per_street }
+import ../rules/wedding { Wedding }
 import ./ropes
 import ./saved
 
@@ -41,4 +42,8 @@ pub fn order(quote: Quote) {
 
 pub fn build(building: Building) {
   saved.build(building) catch _ { explain_refusal() }
+}
+
+pub fn book(seed: Int, shown: Wedding) {
+  saved.book(seed, shown) catch _ { explain_refusal() }
 }

@@ -2,10 +2,11 @@
 import ../rules/fees { fee, is_whole }
 import ../rules/game { Performance }
 import ../rules/offers { ringers_choice }
-import ../rules/pitch { is_natural }
+import ../rules/pitch { Bells, is_natural }
 import ../rules/requests { Request }
-import ../rules/ringer { Ringing }
+import ../rules/ringer { Ringing, rehearse }
 import ../rules/town { Person, PersonId }
+import ../rules/wedding { Wedding }
 import ./ropes
 import ./saved
 
@@ -34,6 +35,15 @@ pub fn progress_of_request(request: Request) -> Ringing? {
   }
 
   progress_of(request.person)
+}
+
+// How a grand wedding would go on these bells. Once it has begun, its key and its past notes stay.
+pub fn wedding_tune(grand: Wedding, bells: Bells) -> Ringing {
+  if grand.day == saved.game.day and progress_of_request(grand.request()) is some(so_far) {
+    return so_far.finished_on(bells)
+  }
+
+  rehearse(saved.people[grand.person].tune.notes, bells)
 }
 
 // Rings the next note, on the bells that are there at this moment.

@@ -8,7 +8,7 @@ import ../rules/streets { Street, reach, takings }
 import ../rules/tower { Job, Quote, coins_per_pound }
 import ../state/saved
 import ../state/shop
-import ./words { Coins, pounds, signed }
+import ./words { Coins, pounds, shortfall_text, signed }
 
 fn job_title(job: Job) -> Text {
   match job {
@@ -36,8 +36,7 @@ fn hindrance(quote: Quote) -> Text? {
   }
 
   if obstacle == :no_hook { return "Every hook is taken. Recast a bell, or build." }
-  short = quote.price() - saved.game.coins
-  if short > 0 { "You need {short.with_noun("more coin", "more coins")}." } else { none }
+  shortfall_text(quote.price(), saved.game.coins)
 }
 
 fn warning_text(fees: Forecast) -> Text? {

@@ -23,7 +23,7 @@ ul:has(.playing) .request:not(.playing) { opacity: 0.55; }
 h3 { margin: 0; font-size: 1.1rem; }
 p { margin: 0; font-size: 0.8rem; color: var(--muted-foreground); }
 .occasion { display: flex; align-items: center; gap: 5px; color: #9fd4c0; }
-.wedding .occasion { color: #f5a9bd; }
+.wedding .occasion { color: var(--rose); }
 .covered { align-content: center; min-height: 2.5em; text-align: center; line-height: 1.25; }
 .covered strong { display: block; color: var(--gold); }
 button { padding-inline: 0; }

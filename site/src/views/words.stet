@@ -13,6 +13,14 @@ pub fn signed(count: Int, one: Str, many: Str) -> Text {
   "{if count < 0 { "−" } else { "+" }}{count.abs().with_noun(one, many)}"
 }
 
+pub fn shortfall_text(price: Int, coins: Int) -> Text? {
+  if price > coins {
+    "You need {(price - coins).with_noun("more coin", "more coins")}."
+  } else {
+    none
+  }
+}
+
 pub view Coins(count: Int) {
   <span class="coins">
     <Icon name={icons.coins}/>

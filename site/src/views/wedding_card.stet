@@ -1,0 +1,73 @@
+// The invitation or the booking that stands, with its terms and how its tune would go.
+import icons { Icon }
+import ../rules/pitch { note_name }
+import ../rules/wedding { Wedding }
+import ../state/saved
+import ../state/shop
+import ../state/stage
+import ./score { Score }
+import ./words { Coins, notes_text, shortfall_text }
+
+fn days_left_text(days: Int) -> Text {
+  if days == 0 { "today!" } else { "in {days.with_noun("day", "days")}" }
+}
+
+fn lacking_text() -> Text {
+  // Only a save that was edited by hand can have such a wedding.
+  retuning = saved.retuning else return "It needs a larger building"
+  names = retuning.lacking(saved.tower).map(bell => note_name(bell))
+  if names.is_empty() { "You have every bell for it" } else { "Lacks {names.join(" ")}" }
+}
+
+pub view WeddingCard(wedding: Wedding) {
+  live person = saved.people[wedding.person]
+  live ringing = stage.wedding_tune(wedding, saved.bells)
+
+  <section class="wedding-card" aria-label="Grand wedding" tabindex="-1">
+    <div class="terms">
+      <h2>"{@person.name}'s grand wedding"</h2>
+      <p class="when">
+        "{@person.street.title}, day {wedding.day}, {days_left_text(wedding.day - saved.game.day)}"
+      </p>
+      <p class="purse">
+        "Ring it whole for a " <b>"purse of {wedding.purse().with_commas()}"</b>
+        " and your " <b>"pledge of {wedding.pledge()}"</b>
+        " back. If not, the pledge is lost."
+      </p>
+    </div>
+    <div class="tune">
+      <p class="readiness">"{@person.tune_title()} " <span>{notes_text(@ringing)}</span></p>
+      <Score ringing={@ringing}/>
+      <p class="lacks"><Icon name={icons.heart}/>{lacking_text()}</p>
+    </div>
+    <Reply town_seed={saved.town_seed} wedding={wedding}/>
+  </section>
+}
+
+// The button books the very invitation that's drawn, and the rules refuse one that's out of date.
+view Reply(town_seed: Int, wedding: Wedding) {
+  live shortfall = shortfall_text(wedding.pledge(), saved.game.coins)
+  live is_last_day = saved.game.day == wedding.last_day_to_book()
+
+  <div class="reply">
+    if wedding.is_booked {
+      <p class="booked"><Icon name={icons.party_popper}/>"Booked"</p>
+      <p class="small-print">"Your pledge is paid."</p>
+    } else {
+      <button
+        id="book"
+        class="primary"
+        disabled={@shortfall is not none}
+        on.click={shop.book(town_seed, wedding)}
+      >
+        "Book for " <Coins count={wedding.pledge()}/>
+      </button>
+      <p class="small-print">
+        if @is_last_day { "Last day to book. " } else { "Book today or tomorrow. " }
+        <span class.short={@shortfall is not none}>
+          {@shortfall else "It can't be taken back."}
+        </span>
+      </p>
+    }
+  </div>
+}

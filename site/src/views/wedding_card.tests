@@ -1,0 +1,123 @@
+import test_tabs { BrowserTab, css, open_tab, wait }
+import ../helpers { SilentSpeaker, open_game, open_ottos_invitation, open_save, score_in, text_of }
+import ../sound/speaker { Speaker }
+
+with test_tabs, Speaker = SilentSpeaker {}
+
+fn open_junos_invitation(coins_on_day_1: Int) -> BrowserTab {
+  tab = open_game(coins: coins_on_day_1, hung: [22])
+  tab.click("Ring Olive's Rhyme for 60 coins")
+  wait(7s)
+  tab
+}
+
+fn saved_text(tab: BrowserTab) -> Text {
+  tab.stored(:local, "game") else panic("nothing was saved")
+}
+
+test "an invitation shows its terms, its tune, the bells that it lacks and the coins that are short" {
+  tab = open_junos_invitation(39)
+  expect text_of(tab, ".terms h2, .when")
+    == "Juno's grand wedding | Tinker's Yard, day 5, in 3 days"
+  expect text_of(tab, ".purse b") == "purse of 300 | pledge of 100"
+  expect text_of(tab, ".readiness, .lacks") == "Juno's Polka 13 of 20 notes | Lacks A♭5"
+  expect score_in(tab, ".wedding-card") == ".oo.o.oooo.oo.o.ooo."
+  expect text_of(tab, ".small-print") == "Book today or tomorrow. You need 1 more coin."
+  expect tab.is_disabled("Book for 100 coins")
+}
+
+test "there's no invitation until a lamp is lit" {
+  tab = open_game(coins: 39, hung: [22])
+  tab.click("Ring Juno's Polka for 26 coins")
+  wait(7s)
+  expect text_of(tab, ".requests h2, .terms h2") == "Requests, day 2"
+}
+
+test "a booking can take the last coin, and is saved for every tab" {
+  (tab, other) = (open_junos_invitation(40), open_tab("/"))
+  tab.click("Book for 100 coins")
+  tab.reload()
+  for it in [tab, other] { expect text_of(it, "#coins, .booked, #book") == "0 | Booked" }
+}
+
+test "Keep ringing never books, so each invitation lapses after its second day" {
+  set_time_limit(120s)
+  tab = open_junos_invitation(1000)
+  tab.click("Keep ringing")
+  var cards = List<Text>()
+  for day in 3..=8 {
+    while text_of(tab, ".requests h2") == "Requests, day {day - 1}" { wait(2s) }
+    cards.push(text_of(tab, ".terms h2, .when, .small-print"))
+  }
+
+  (first, second) = ("in 3 days | Book today or tomorrow.", "in 2 days | Last day to book.")
+  expect cards == [
+    "Juno's grand wedding | Tinker's Yard, day 5, {second} It can't be taken back.",
+    "Mabel's grand wedding | Tinker's Yard, day 7, {first} It can't be taken back.",
+    "Mabel's grand wedding | Tinker's Yard, day 7, {second} It can't be taken back.",
+    "Hugo's grand wedding | Tinker's Yard, day 9, {first} It can't be taken back.",
+    "Hugo's grand wedding | Tinker's Yard, day 9, {second} It can't be taken back.",
+    "",
+  ]
+}
+
+test "a tab that hasn't heard of a booking doesn't pay the pledge again" {
+  tab = open_ottos_invitation()
+  expect text_of(tab, ".purse b, .lacks") == "purse of 600 | pledge of 200 | Lacks A5 B5"
+  invited = saved_text(tab)
+  tab.click("Book for 200 coins")
+  booked = saved_text(tab)
+  expect text_of(tab, "#coins") == "200"
+
+  tab.store(:local, "game", invited)
+  tab.store(:local, "game", booked, is_heard: false)
+  tab.click("Book for 200 coins")
+  expect tab.is_visible("The game changed in another tab, so nothing was done.")
+  expect text_of(tab, "#coins, .booked") == "200 | Booked" and saved_text(tab) == booked
+}
+
+test "a press doesn't book another invitation, or one in another town, that its tab hasn't heard of" {
+  tab = open_junos_invitation(1000)
+  changed = if each(true, false) {
+    saved_text(tab).replace(`"seed":1`, `"seed":2`)
+  } else {
+    saved_text(tab)
+      .replace(`"wedding":{"person":1`, `"wedding":{"person":2`)
+      .replace("[1]", "[1,2]")
+  }
+
+  tab.store(:local, "game", changed, is_heard: false)
+  tab.click("Book for 100 coins")
+  expect saved_text(tab) == changed and tab.is_enabled("Book for 100 coins")
+}
+
+test "a key that was meant for one invitation doesn't book the next" {
+  tab = open_junos_invitation(1000)
+  tab.focus("Book for 100 coins")
+  for _ in 2..=3 {
+    tab.press("1")
+    wait(10s)
+  }
+
+  tab.press("enter")
+  expect text_of(tab, ".terms h2, #book") == "Mabel's grand wedding | Book for 100 coins"
+}
+
+test "a save from before there were grand weddings has no invitation until its next day" {
+  tab = open_save("""
+    \{
+      "seed": 1, "day": 40, "coins": 500, "streets_known": 1, "delighted": [0],
+      "tower": \{ "building": "bicycle", "hung": [22], "yard": 0, "bought": 13, "lost": 0 \},
+      "requests": [
+        \{ "person": 2, "occasion": "market" \},
+        \{ "person": 0, "occasion": "wedding" \},
+        \{ "person": 1, "occasion": "market" \}
+      ]
+    \}
+    """)
+  expect text_of(tab, ".request h3, .terms h2") == "Mabel's Waltz | Olive's Rhyme | Juno's Polka"
+  tab.press(each("1", "2", "3"))
+  wait(10s)
+  expect text_of(tab, ".terms h2, .when")
+    == "Juno's grand wedding | Tinker's Yard, day 44, in 3 days"
+}
