@@ -20,6 +20,7 @@ dd { margin: 0; font-variant-numeric: tabular-nums; color: var(--foreground); }
 .loss > * { color: var(--worse); }
 .fees { display: flex; justify-content: space-between; gap: 8px; margin-top: 4px; padding-top: 4px; border-top: 1px solid var(--border); }
 .fees span { font-variant-numeric: tabular-nums; white-space: nowrap; color: var(--foreground); }
+.wedding-notes { display: flex; justify-content: space-between; gap: 8px; font-variant-numeric: tabular-nums; color: var(--rose); }
 .fee-warning { display: grid; grid-template-columns: auto 1fr; align-items: center; gap: 8px; margin-top: 4px; color: var(--worse); }
 .problem { min-height: 1.5em; margin: 2px 0 4px; text-align: center; color: #ffe7ae; }
 .idle { margin: auto 2rem; text-align: center; }

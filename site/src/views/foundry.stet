@@ -2,13 +2,16 @@
 import icons { Icon }
 import ../rules/advice { gain, jobs_for }
 import ../rules/building { needed_for }
+import ../rules/fees { notes_rung }
 import ../rules/forecast { Forecast, fee_changes, forecast }
 import ../rules/pitch { BronzePitch, Pitch, note_name, weight }
 import ../rules/streets { Street, reach, takings }
 import ../rules/tower { Job, Quote, coins_per_pound }
+import ../rules/wedding { Wedding }
 import ../state/saved
 import ../state/shop
-import ./words { Coins, pounds, shortfall_text, signed }
+import ../state/stage
+import ./words { Coins, notes_text, pounds, shortfall_text, signed }
 
 fn job_title(job: Job) -> Text {
   match job {
@@ -111,6 +114,7 @@ view Bill(quote: Quote) {
     "Tune book's market day fees "
     <span>"{@fees.before.with_commas()} → {@fees.after.with_commas()} coins"</span>
   </p>
+  if saved.wedding is some(wedding) { <WeddingNotes wedding={wedding} job={quote.job}/> }
   <div role="status">
     if warning_text(@fees) is some(warning) {
       <p class="fee-warning"><Icon name={icons.triangle_alert}/>{warning}</p>
@@ -121,4 +125,14 @@ view Bill(quote: Quote) {
     "{job_title(quote.job)} "
     if quote.price() > 0 { <Coins count={quote.price()}/> }
   </button>
+}
+
+view WeddingNotes(wedding: Wedding, job: Job) {
+  live before = stage.wedding_tune(wedding, saved.bells)
+  live after = stage.wedding_tune(wedding, job.applied_to(saved.bells))
+
+  <p class="wedding-notes">
+    "{saved.people[wedding.person].name}'s grand wedding "
+    <span>"{notes_rung(@before.strokes)} → {notes_text(@after)}"</span>
+  </p>
 }

@@ -1,5 +1,7 @@
 import test_tabs { css, open_tab, wait }
-import ../helpers { SilentSpeaker, bells_heard, open_game, score_in, text_of }
+import ../helpers {
+  SilentSpeaker, bells_heard, open_game, open_ottos_invitation, score_in, text_of,
+}
 import ../sound/speaker { Speaker }
 
 with test_tabs, Speaker = SilentSpeaker {}
@@ -181,4 +183,23 @@ test "the longest bill fits a phone" {
   tab.type("Job", "Recast C4 as B5")
   expect tab.is_visible(css(".fee-warning"))
   for part in ["html", ".foundry"] { expect not tab.overflows_horizontally(css(part)) }
+}
+
+test "each bill shows what its job does for the wedding's tune, whether or not it's booked" {
+  tab = open_ottos_invitation()
+  tab.type("Job", "Melt down B♭5")
+  expect text_of(tab, ".wedding-notes") == "Otto's grand wedding 9 → 7 of 16 notes"
+
+  tab.click("Book for 200 coins")
+  for (key, job, notes) in [
+    ("A5", "Recast A♭5 as A5", "9 → 12"), ("B5", "Recast B♭5 as B5", "12 → 16"),
+  ] {
+    tab.click(key)
+    tab.type("Job", job)
+    expect text_of(tab, ".loss dd, .wedding-notes span") == "2 lb | {notes} of 16 notes"
+    tab.click(css("#order"))
+  }
+
+  expect text_of(tab, "#coins, .readiness span, .lacks")
+    == "200 | 16 of 16 notes | You have every bell for it"
 }

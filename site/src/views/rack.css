@@ -20,6 +20,7 @@ h2 small { margin-left: 6px; }
 .high { flex: 8; grid-template-columns: repeat(16, minmax(0, 1fr)); }
 
 .bell-key {
+  position: relative;
   display: flex;
   flex-direction: column;
   justify-content: center;
@@ -41,6 +42,9 @@ h2 small { margin-left: 6px; }
 .natural { grid-row: 2; background: #292c50; }
 .locked { opacity: 0.6; }
 .owned { background: linear-gradient(#54402f, #33293a); color: #ffe7ae; }
+.marked { border-color: var(--rose); box-shadow: inset 0 0 12px #f5a9bd55; }
+.mark { position: absolute; top: -3px; right: -1px; display: flex; font-size: 0.9rem; color: var(--rose); }
+.mark :global(svg) { fill: currentColor; }
 .bell-key:hover { border-color: #8384b4; }
 .bell-key[aria-pressed="true"] { border-color: var(--gold); box-shadow: 0 0 0 1px var(--gold); opacity: 1; }
 .bell-key > svg { width: 42px; max-width: 90%; height: 40px; overflow: visible; }

@@ -54,6 +54,7 @@ const columns = [1, 2, 3, 4, 5, 7, 8, 9, 10, 11, 12, 13, 15]
 
 view Key(bell: Pitch) {
   live is_owned = saved.bells.has(bell)
+  live is_marked = saved.retuning?.bells.any(it => it == bell) else false
   live column = columns[if bell < 12 { bell } else { bell - 12 }]
   live scale = 2.0 - F64(bell) * 0.042
 
@@ -61,6 +62,7 @@ view Key(bell: Pitch) {
     class="plain bell-key"
     class.natural={is_natural(bell)}
     class.owned={@is_owned}
+    class.marked={@is_marked}
     class.locked={bell < saved.tower.building.deepest}
     style.grid-column-start={@column}
     aria-label="{note_name(bell)}{if @is_owned { ", yours" } else { "" }}"
@@ -80,6 +82,11 @@ view Key(bell: Pitch) {
         <span class="benefit"><Benefit bell={wanted}/></span>
       } else {
         "yours"
+      }
+      if @is_marked {
+        <span class="mark">
+          <Icon name={icons.heart}/><span class="sr-only">"for the grand wedding"</span>
+        </span>
       }
     </span>
   </button>

@@ -1,5 +1,5 @@
-import test_tabs { css }
-import ../helpers { SilentSpeaker, bells_heard, open_game, text_of }
+import test_tabs { css, wait }
+import ../helpers { SilentSpeaker, bells_heard, open_game, open_ottos_invitation, text_of }
 import ../sound/speaker { Speaker }
 
 with test_tabs, Speaker = SilentSpeaker {}
@@ -41,4 +41,36 @@ test "a double click builds one building, which has more hooks and bears deeper 
 
 test "a building can't be bought on credit" {
   expect open_game(coins: 199).is_disabled(css(".rack header button"))
+}
+
+test "the rack marks a wedding's bronze bells, hung or not, while its invitation stands" {
+  tab = open_game(hung: [22])
+  var marks: List<Text> = [text_of(tab, ".marked b")]
+  for _ in 2..=4 {
+    tab.press("3")
+    wait(10s)
+    marks.push(text_of(tab, ".marked b"))
+  }
+
+  // Juno invites on day 2. Mabel does on day 4, and her other note is the bicycle bell's.
+  expect marks == ["", "A♭5 | B♭5", "A♭5 | B♭5", "A5"]
+  expect text_of(tab, "#hint-21") == "64 coins +1 tune for the grand wedding"
+}
+
+test "the marks show which bell to recast when every hook is taken" {
+  tab = open_game(building: :handcart, hung: [15, 17, 20, 22], streets_known: 4)
+  tab.press("3")
+  wait(7s)
+  expect text_of(tab, ".terms h2, .purse b, .lacks")
+    == "Bess's grand wedding | purse of 1,200 | pledge of 400 | Lacks G5"
+  expect text_of(tab, ".marked b") == "F5 | G5 | A♭5 | B♭5"
+}
+
+test "a new building can move the marks, but leaves the wedding's terms" {
+  tab = open_ottos_invitation()
+  terms = text_of(tab, ".terms")
+  expect text_of(tab, ".marked b") == "A5 | B5"
+  tab.click(css(".rack header button"))
+  expect text_of(tab, ".lacks, .marked b") == "Lacks B5 | A♭5 | B♭5 | B5"
+  expect text_of(tab, ".terms") == terms
 }
