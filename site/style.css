@@ -20,6 +20,7 @@ html, body { background: #12132a; }
   --primary-foreground: #271a05;
   --gold: #f6c865;
   --rose: #f5a9bd;
+  --festive: linear-gradient(110deg, #57234c, #2f1f4a);
   --gap-color: #a9a8d8;
   --better: #8fe0b0;
   --worse: #ffa694;

@@ -46,6 +46,23 @@ pub fn open_ottos_invitation() -> BrowserTab {
   tab
 }
 
+// Day 5, on which Otto's wedding is booked, and Olive and Juno ask for market day. There are 200
+// coins.
+pub fn open_ottos_day(hung: List<BronzePitch>, delighted: List<Int> = [0]) -> BrowserTab {
+  open_save("""
+    \{
+      "seed": 1, "day": 5, "coins": 200, "streets_known": 2, "delighted": {json.encode(delighted)},
+      "tower": \{ "hung": {json.encode(hung)}, "bought": {hung.sum(weight)} \},
+      "wedding": \{ "person": 4, "day": 5, "is_booked": true \}, "inviters": [4],
+      "requests": [
+        \{ "person": 4, "occasion": "wedding" \},
+        \{ "person": 0, "occasion": "market" \},
+        \{ "person": 1, "occasion": "market" \}
+      ]
+    \}
+    """)
+}
+
 pub fn open_save(saved: Str) -> BrowserTab {
   tab = open_blank_tab()
   tab.store(:local, "game", saved)
@@ -54,6 +71,16 @@ pub fn open_save(saved: Str) -> BrowserTab {
 }
 
 pub fn text_of(tab: BrowserTab, selector: Str) -> Text { tab.texts(css(selector)).join(" | ") }
+
+// Waits while Keep ringing rings the day before this one.
+pub fn wait_for_day(tab: BrowserTab, day: Int) {
+  for _ in 0..15 {
+    if text_of(tab, ".requests h2") == "Requests, day {day}" { return }
+    wait(1s)
+  }
+
+  panic("day {day} didn't come")
+}
 
 // Reads a drawn tune back, with an o for each note that rings and a dot for each gap.
 pub fn score_in(tab: BrowserTab, selector: Str) -> Text {

@@ -1,7 +1,7 @@
 // The tune that's being rung, or that was rung last.
-import ../rules/fees { fee, is_whole }
+import widgets/toasts
 import ../rules/game { Performance }
-import ../rules/offers { ringers_choice }
+import ../rules/offers { offer_for, ringers_choice }
 import ../rules/pitch { Bells, is_natural }
 import ../rules/requests { Request }
 import ../rules/ringer { Ringing, rehearse }
@@ -10,7 +10,11 @@ import ../rules/wedding { Wedding }
 import ./ropes
 import ./saved
 
-pub type Outcome = ringing | paid(coins: Int, is_first_whole: Bool) | overtaken | practiced
+pub type Outcome =
+  | ringing
+  | paid(coins: Int, is_first_whole: Bool, wedding_news: Text?)
+  | overtaken
+  | practiced
 
 pub data Recital { person: Person, ringing: Ringing, outcome: Outcome = :ringing }
 
@@ -75,12 +79,28 @@ fn ring_through(person: Person, take ringing: Ringing, is_paid: Bool) -> Ringing
   ringing
 }
 
+fn news_of(grand: Wedding, is_won: Bool) -> Text {
+  name = saved.people[grand.person].name
+  if not is_won {
+    return "Your pledge of {grand.pledge()} for {name}'s grand wedding is lost."
+  }
+
+  "You win {name}'s purse of {grand.purse().with_commas()}, and your pledge of {grand.pledge()} back!"
+}
+
 // Another tab may have rung that day meanwhile, and then it has had the fee and dealt new requests.
 fn collect_fee(performance: Performance) -> Outcome {
-  was_delighted = saved.game.delighted.has(performance.request.person)
+  Performance { request, ringing, .. } = performance
+  offer = offer_for(saved.game, request, saved.people[request.person], ringing)
+  news = saved.game.todays_wedding().map(grand => news_of(grand, is_won: offer.prize > 0))
   saved.settle(performance) catch _ { return :overtaken }
-  strokes = performance.ringing.strokes
-  :paid(fee(strokes, performance.request.occasion), is_whole(strokes) and not was_delighted)
+
+  // The sky has the news too, but Keep ringing or the last lamp would clear it before it was read.
+  if news is some(text) {
+    toasts.show(text, kind: if offer.prize > 0 { :success } else { :warning }, duration: 10s)
+  }
+
+  :paid(offer.total(), offer.would_delight, news)
 }
 
 pub action perform(request: Request) {
@@ -121,13 +141,24 @@ action celebrate() {
 
 pub var is_automatic = false
 
-pub fn set_automatic(is_on: Bool) { @is_automatic = is_on }
+// The day on which Keep ringing switched itself off, rather than lose a pledge.
+pub var declined_on: Int? = none
+
+pub fn set_automatic(is_on: Bool) {
+  @is_automatic = is_on
+  @declined_on = none
+}
 
 task carry_on {
   run while @is_automatic and not perform.running and not practice.running
 
   await sleep(1500ms)
-  perform(ringers_choice(saved.game, saved.people) else return)
+  if ringers_choice(saved.game, saved.people) is some(request) {
+    perform(request)
+  } else {
+    @declined_on = saved.game.day
+    @is_automatic = false
+  }
 }
 
 // Nothing carries over into a new town, whichever tab moved there, or past a save that can't be
@@ -138,6 +169,6 @@ task clear_stage {
   perform.stop()
   practice.stop()
   celebrate.stop()
-  @is_automatic = false
+  set_automatic(false)
   @recital = none
 }

@@ -18,6 +18,7 @@ ul { display: grid; flex: 1; gap: 8px; margin: 0; padding: 0; list-style: none; 
   transition: border-color 0.3s, opacity 0.3s;
 }
 
+.grand { border-color: #b9688a; background: var(--festive); }
 .request.playing { border-color: var(--gold); }
 ul:has(.playing) .request:not(.playing) { opacity: 0.55; }
 h3 { margin: 0; font-size: 1.1rem; }
@@ -26,4 +27,6 @@ p { margin: 0; font-size: 0.8rem; color: var(--muted-foreground); }
 .wedding .occasion { color: var(--rose); }
 .covered { align-content: center; min-height: 2.5em; text-align: center; line-height: 1.25; }
 .covered strong { display: block; color: var(--gold); }
+.stakes { display: grid; grid-column: span 2; grid-template-columns: auto 1fr; align-items: center; gap: 5px; line-height: 1.25; color: var(--worse); }
+.winning { color: var(--gold); }
 button { padding-inline: 0; }

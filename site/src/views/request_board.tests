@@ -1,5 +1,8 @@
-import test_tabs { css, open_tab, role, wait }
-import ../helpers { SilentSpeaker, bells_heard, open_game, score_in, text_of }
+import test_tabs { BrowserTab, css, open_tab, role, wait }
+import ../helpers {
+  SilentSpeaker, bells_heard, open_game, open_ottos_day, open_ottos_invitation, score_in, text_of,
+  wait_for_day,
+}
 import ../sound/speaker { Speaker }
 
 with test_tabs, Speaker = SilentSpeaker {}
@@ -137,4 +140,125 @@ test "the ringing card still counts a note whose bell has since been melted" {
   expect text_of(tab, ".playing .covered") == "11 of 20 notes"
   wait(7s)
   expect text_of(tab, ".outcome") == "11 of 20 notes rang, for 22 coins."
+}
+
+const purse_won = "You win Otto's purse of 600, and your pledge of 200 back!"
+const pledge_lost = "Your pledge of 200 for Otto's grand wedding is lost."
+
+fn coins_in(tab: BrowserTab) -> Int {
+  text_of(tab, "#coins").replace(",", "").to_int() else panic("the coins aren't a number")
+}
+
+test "Keep ringing takes a grand wedding that's whole, though its lamp was lit beforehand" {
+  set_time_limit(120s)
+  tab = open_ottos_invitation()
+  tab.click("Book for 200 coins")
+  for (key, job) in [("A5", "Recast A♭5 as A5"), ("B5", "Recast B♭5 as B5")] {
+    tab.click(key)
+    tab.type("Job", job)
+    tab.click(css("#order"))
+  }
+
+  tab.click("Keep ringing")
+  for day in 3..=5 {
+    wait_for_day(tab, day)
+    expect tab.count(css(".news")) == 0
+  }
+
+  expect tab.attribute(css(".mill .lit"), "transform") == "translate(-48 0)"
+  expect text_of(tab, ".when") == "Mill Lane, day 5, today!"
+  expect text_of(tab, ".occasion")
+    == "Grand wedding ×1, whole ×5 | Market day ×2, whole ×3 | Market day ×2, whole ×3"
+  forfeit = "Ringing this forfeits your pledge of 200."
+  expect text_of(tab, ".grand button, .stakes")
+    == "Ring 900 coins | Fee 100 + purse 600 + pledge 200 | {forfeit} | {forfeit}"
+
+  coins_before = coins_in(tab)
+  wait_for_day(tab, 6)
+  expect text_of(tab, ".outcome, .news") == "16 of 16 notes rang, for 900 coins. | {purse_won}"
+  expect coins_in(tab) == coins_before + 900
+
+  // The news can still be read once the next tune has taken the sky.
+  wait(3s)
+  expect tab.count(css(".news")) == 0 and tab.is_visible(purse_won)
+}
+
+test "Keep ringing stops at a grand wedding that has gaps, which loses the pledge if it's rung" {
+  set_time_limit(120s)
+  tab = open_ottos_invitation()
+  tab.click("Book for 200 coins")
+  tab.click("Keep ringing")
+  for day in 3..=5 { wait_for_day(tab, day) }
+  (heard_so_far, coins_before) = (bells_heard(), coins_in(tab))
+  wait(1m)
+  expect bells_heard() == heard_so_far and not tab.is_checked("Keep ringing")
+  expect text_of(tab, ".grand .stakes") == "Keep ringing stopped: gaps would lose the pledge."
+
+  tab.click("Ring Otto's Rhyme for 13 coins")
+  wait(7s)
+  expect text_of(tab, ".outcome, .news") == "9 of 16 notes rang, for 13 coins. | {pledge_lost}"
+  expect coins_in(tab) == coins_before + 13
+
+  // Otto's tune still has the most gaps.
+  expect text_of(tab, ".terms h2, .stakes") == "Mabel's grand wedding"
+}
+
+test "being paid for another request loses the pledge, even if the wedding would have been whole" {
+  tab = open_ottos_day([21, 23])
+  (button, coins) =
+    each(("Ring Olive's Rhyme for 90 coins", 290), ("Ring Juno's Polka for 36 coins", 236))
+  tab.click(button)
+  wait(7s)
+  expect text_of(tab, ".news, .booked") == pledge_lost and coins_in(tab) == coins
+}
+
+test "neither practice nor a reload in mid-tune ends a booking, and two tabs are paid for it once" {
+  set_time_limit(120s)
+  first = open_ottos_day([21, 23])
+  for button in ["Tune book", "Practice Otto's Rhyme", "Close"] { first.click(button) }
+  wait(7s)
+  first.click("Ring Otto's Rhyme for 900 coins")
+  wait(3s)
+  first.reload()
+  wait(7s)
+  expect text_of(first, "#coins, .news, .booked") == "200 | Booked"
+
+  second = open_tab("/")
+  for tab in [first, second] {
+    tab.click("Ring Otto's Rhyme for 900 coins")
+    wait(1s)
+  }
+
+  wait(7s)
+  expect text_of(first, "#coins, .news") == "1,100 | {purse_won}"
+  expect coins_in(second) == 1100 and second.has_text(css(".outcome"), "no fee")
+  expect not second.is_visible(purse_won)
+}
+
+test "a bell that's cast just in time wins the purse" {
+  tab = open_ottos_day([23])
+  expect text_of(tab, ".grand .stakes") == "Its gaps would lose your pledge of 200."
+  tab.click("A5")
+  tab.click("Ring Otto's Rhyme for 12 coins")
+  tab.click(css("#order"))
+  expect text_of(tab, ".grand .stakes") == "Fee 100 + purse 600 + pledge 200"
+  wait(7s)
+  expect coins_in(tab) == 200 - 64 + 900
+  expect text_of(tab, ".outcome, .news")
+    == "16 of 16 notes rang, for 900 coins. Otto lights a lamp for you! | {purse_won}"
+}
+
+test "a bell that's melted in mid-wedding loses the pledge, as its bill and both cards foretell" {
+  tab = open_ottos_day([21, 23])
+  tab.click("A5, yours")
+  tab.type("Job", "Melt down A5")
+  tab.click("Ring Otto's Rhyme for 900 coins")
+  while tab.count(css(".sky-score .heard")) < 3 { wait(100ms) }
+  expect text_of(tab, ".wedding-notes span") == "16 → 13 of 16 notes"
+  tab.click(css("#order"))
+  expect text_of(tab, ".grand .covered, .grand .stakes, .readiness span")
+    == "13 of 16 notes | Its gaps would lose your pledge of 200. | 13 of 16 notes"
+  wait(7s)
+  expect text_of(tab, "#coins, .outcome, .news")
+    == "214 | 13 of 16 notes rang, for 14 coins. | {pledge_lost}"
 }

@@ -11,6 +11,7 @@ p { margin: 0; }
 .key { margin-bottom: 10px; font-size: 0.85rem; color: #cfcbea; }
 .welcome { max-width: 32rem; margin-top: 6px; color: #e2defa; }
 .outcome { min-height: 1.5em; padding-top: 2px; font-size: 0.9rem; color: #ffe7ae; }
+.news { font-size: 0.9rem; font-weight: 600; color: #fff; text-shadow: 0 1px 3px var(--night); }
 
 @container (width < 630px) {
   .sky-score {

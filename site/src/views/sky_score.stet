@@ -20,7 +20,7 @@ expect key_text(0, -1) == "down 1 semitone, from C to B"
 fn outcome_text(recital: Recital) -> Text {
   match recital.outcome {
     :ringing => ""
-    :paid(coins, is_first_whole) => {
+    :paid(coins, is_first_whole, _) => {
       earned = "{notes_text(recital.ringing)} rang, for {coins.with_noun("coin", "coins")}."
       if is_first_whole { "{earned} {recital.person.name} lights a lamp for you!" } else { earned }
     }
@@ -33,6 +33,7 @@ pub view SkyScore() {
   <div class="sky-score">
     if stage.recital is some(recital) { <NowRinging recital={recital}/> } else { <Welcome/> }
     <p class="outcome" role="status">{stage.recital.map(outcome_text) else ""}</p>
+    if stage.recital?.outcome is some(:paid(_, _, some(news))) { <p class="news">{news}</p> }
   </div>
 }
 

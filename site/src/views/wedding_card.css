@@ -11,7 +11,7 @@
   border: 1px solid #b9688a;
   border-radius: 12px;
   outline: none;
-  background: linear-gradient(110deg, #57234c, #2f1f4a);
+  background: var(--festive);
 }
 
 /* A string of pennants, which are stripes of color cut into points. */

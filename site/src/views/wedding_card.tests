@@ -1,5 +1,7 @@
 import test_tabs { BrowserTab, css, open_tab, wait }
-import ../helpers { SilentSpeaker, open_game, open_ottos_invitation, open_save, score_in, text_of }
+import ../helpers {
+  SilentSpeaker, open_game, open_ottos_invitation, open_save, score_in, text_of, wait_for_day,
+}
 import ../sound/speaker { Speaker }
 
 with test_tabs, Speaker = SilentSpeaker {}
@@ -46,7 +48,7 @@ test "Keep ringing never books, so each invitation lapses after its second day" 
   tab.click("Keep ringing")
   var cards = List<Text>()
   for day in 3..=8 {
-    while text_of(tab, ".requests h2") == "Requests, day {day - 1}" { wait(2s) }
+    wait_for_day(tab, day)
     cards.push(text_of(tab, ".terms h2, .when, .small-print"))
   }
 
