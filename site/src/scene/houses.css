@@ -25,6 +25,12 @@ text { fill: #dcd8f2; font-size: 10.5px; text-anchor: middle; }
 .lit .window { fill: #fff8cf; }
 .glow { animation: kindle 1.5s; }
 
+.string { fill: none; stroke: #fff1d0; stroke-width: 1; }
+.pennant-0 { fill: #ff5f93; }
+.pennant-1 { fill: #fff; }
+.pennant-2 { fill: #2fc98a; }
+.pennant-3 { fill: #559bff; }
+
 .coin { fill: var(--gold); opacity: 0; animation: toss 0.9s ease-out; }
 .dancer { fill: #fff1d0; animation: dance 0.36s ease-in-out infinite alternate; }
 

@@ -1,4 +1,5 @@
-// A street's four houses. Each lights up once its owner has heard their tune whole.
+// A street's four houses. Each lights up once its owner has heard their tune whole, and wears
+// bunting once their grand wedding has been rung whole.
 import ../rules/pitch { note_name }
 import ../rules/streets { Street, reach }
 import ../rules/town { PersonId, people_per_street }
@@ -73,12 +74,25 @@ view House(owner: PersonId) {
       <circle class="glow" cx="-5" cy="-13" r="24" fill="url(#lamplight)"/>
     }
     <path class="window" d="M-10 -16 h4 v4 h-4z m5 0 h4 v4 h-4z m0 5 h4 v4 h-4z m-5 0 h4 v4 h-4z"/>
+    if saved.game.bunting.has(owner) { <Bunting eaves={-@height}/> }
     if @is_listening {
       <g class="dancer">
         <path d="M2 2 l4.5 -12 l4.5 12z"/>
         <circle cx="6.5" cy="-11" r="2.8"/>
       </g>
     }
+  </g>
+}
+
+// The left corner of each pennant, on a string that sags from the eaves.
+const pennants = [(-16, -3), (-8, -1), (0, -1), (8, -3)]
+
+view Bunting(eaves: Int) {
+  <g class="bunting" transform="translate(0 {eaves})">
+    for i, corner in pennants key i {
+      <path class="pennant-{i}" d="M{corner.0} {corner.1} h8 l-4 9z"/>
+    }
+    <path class="string" d="M-17 -5 q17 9 34 0"/>
   </g>
 }
 

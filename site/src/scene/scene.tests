@@ -1,5 +1,5 @@
 import test_tabs { css, wait }
-import ../helpers { SilentSpeaker, open_game, text_of }
+import ../helpers { SilentSpeaker, open_game, open_ottos_day, text_of }
 import ../sound/speaker { Speaker }
 
 with test_tabs, Speaker = SilentSpeaker {}
@@ -37,4 +37,21 @@ test "the building shows each bell that's owned, and swings the one that's struc
 
   // It's the second deepest, so it has the second of the four hooks.
   expect tab.attribute(css(".hanging:has(.struck)"), "transform") == "translate(-16.5 -118)"
+}
+
+test "a grand wedding that's rung whole leaves bunting on its house" {
+  tab = open_ottos_day([21, 23])
+  tab.press("1")
+  expect tab.count(css(".bunting")) == 0
+  wait(7s)
+  tab.reload()
+  expect tab.count(css(".bunting")) == 1
+  expect tab.attribute(css(".mill .house:has(.bunting)"), "transform") == "translate(-48 0)"
+}
+
+test "there's no bunting for a wedding with gaps, or for another whole tune on its day" {
+  tab = open_ottos_day([20, 22])
+  tab.press(each("1", "2"))
+  wait(7s)
+  expect text_of(tab, ".requests h2") == "Requests, day 6" and tab.count(css(".bunting")) == 0
 }

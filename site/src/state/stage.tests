@@ -1,5 +1,5 @@
 import test_tabs { css, open_tab, wait }
-import ../helpers { SilentSpeaker, bells_heard, open_game, score_in, text_of }
+import ../helpers { SilentSpeaker, bells_heard, open_game, open_ottos_day, score_in, text_of }
 import ../rules/pitch { BronzePitch }
 import ../sound/speaker { Speaker }
 
@@ -110,4 +110,36 @@ test "a tune that another tab has overtaken leaves the next day's cards as they'
   game = tab.stored(:local, "game") else panic("nothing was saved")
   tab.store(:local, "game", game.replace(`"day":1`, `"day":2`))
   expect text_of(tab, ".requests") == text_of(open_tab("/"), ".requests")
+}
+
+test "a grand wedding that lights the last lamp is counted, and its news outlasts the peal's start" {
+  tab = open_ottos_day([21, 23], delighted: List.filled_by(36, id => id).filter(id => id != 4))
+  tab.press("1")
+  wait(7s)
+  expect tab.has_text(css(".welcome"), "You've rung 1 grand wedding whole.")
+  expect tab.is_visible("You win Otto's purse of 600, and your pledge of 200 back!")
+}
+
+test "winning leaves a booking standing" {
+  tab = open_ottos_day([21, 23], delighted: List.filled_by(35, i => i + 1))
+  game = tab.stored(:local, "game") else panic("nothing was saved")
+  tab.store(:local, "game", game.replace(`"day": 5, "coins"`, `"day": 4, "coins"`))
+  tab.click("Ring Olive's Rhyme for 90 coins")
+  wait(7s)
+  expect tab.has_text(css(".welcome"), "You've rung 0 grand weddings whole.")
+  tab.click("Ring Otto's Rhyme for 900 coins")
+  wait(7s)
+  expect text_of(tab, "#coins") == "1,190"
+}
+
+test "a new town has no invitation, booking or bunting, and nobody there has invited you" {
+  tab = open_ottos_day([21, 23])
+  tab.press("1")
+  wait(7s)
+  if each(true, false) { tab.click(css("#book")) }
+  expect tab.count(css(".wedding-card, .bunting")) == 2
+  tab.click("New town")
+  tab.click("Start over")
+  expect tab.count(css(".wedding-card, .bunting, .marked")) == 0
+  expect tab.stored(:local, "game")?.contains(`"inviters":[]`) == true
 }

@@ -44,6 +44,14 @@ pub view Help(on.close) {
       <strong>"Light every lamp. "</strong>
       "A house lights up when its owner first hears their tune whole."
     </p>
+    <p>
+      <strong>"Book grand weddings. "</strong>
+      "Once a lamp is lit, you may be invited to one, three days ahead. Book that day or the next, by "
+      "pledging a third of its purse, and hang the bells that the rack marks with a heart. Ring it "
+      "whole on its day to win the purse, your pledge back and bunting for the house. Miss a note, or "
+      "ring another request that day, and the pledge is lost. Keep ringing never books, and stops at "
+      "a grand wedding that has gaps."
+    </p>
     <shortcuts.Sheet class="wide-only" commands={commands}/>
   </dialog.Dialog>
 }

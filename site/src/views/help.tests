@@ -44,3 +44,9 @@ test "holding any shortcut's key does just what tapping it does" {
 
   expect screens[0] == screens[1]
 }
+
+test "the help explains grand weddings" {
+  tab = open_game()
+  tab.click("Help")
+  expect tab.has_text(role(:dialog, "How to play"), "pledging a third of its purse")
+}

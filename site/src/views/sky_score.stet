@@ -54,6 +54,7 @@ view Welcome() {
     <p class="welcome">
       "By day {day}, all {population} townspeople had heard their tunes whole. "
       "You've bought {pounds(saved.tower.bought)} of bronze, and lost {pounds(saved.tower.lost)} in the furnace. "
+      "You've rung {saved.game.bunting.size.with_noun("grand wedding", "grand weddings")} whole. "
       "Ring on for as long as you like, or try to be quicker in a new town."
     </p>
   } else if saved.game.day == 1 {
