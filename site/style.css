@@ -52,6 +52,17 @@ h2, h3 { font-family: var(--font-heading); letter-spacing: 0; }
   main:has(.wedding-card) .foundry { grid-area: 2 / 2 / span 2; }
 }
 
+/* In a short window, the town and the rack make room for it. */
+@media (width >= 960px) and (height < 920px) {
+  .game:has(.wedding-card) {
+    --scene-height: max(364px, 43cqw);
+    --rack-padding: 8px;
+    --key-padding: 2px;
+    --key-bell-height: 33px;
+    padding-bottom: 4px;
+  }
+}
+
 @media (width < 960px) {
   .game { padding-inline: 10px; }
   .game > main { grid-template-columns: minmax(0, 1fr); }

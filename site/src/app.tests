@@ -1,5 +1,5 @@
-import test_tabs { css, open_tab, role, wait }
-import ./helpers { open_game, text_of }
+import test_tabs { BrowserTab, css, open_tab, role, wait }
+import ./helpers { open_game, open_ottos_day, open_ottos_invitation, open_save, text_of }
 
 with test_tabs
 
@@ -49,4 +49,53 @@ test "tabbing round the page or the tune book shows every tip that a mouse could
   }
 
   expect tab.count(css(unseen)) == 0
+}
+
+// Each has a long bill showing. The last is the monarch's wedding, whose tune has the most bells.
+fn open_each_wedding() -> BrowserTab {
+  (tab, job) = match each(0..3) {
+    0 => (open_ottos_invitation(), "Recast A♭5 as B5")
+    1 => (open_ottos_day([20, 22]), "Recast A♭5 as B5")
+    else => (open_save(royal_wedding), "Recast C4 as B5")
+  }
+
+  tab.click("B5")
+  tab.type("Job", job)
+  tab
+}
+
+const royal_wedding = """
+  \{
+    "seed": 1, "day": 105, "streets_known": 9, "delighted": [0],
+    "tower": \{ "building": "tower", "hung": [0, 3], "bought": 3072 \},
+    "wedding": \{ "person": 35, "day": 105, "is_booked": true \}, "inviters": [35],
+    "requests": [
+      \{ "person": 35, "occasion": "wedding" \},
+      \{ "person": 0, "occasion": "market" \},
+      \{ "person": 30, "occasion": "market" \}
+    ]
+  \}
+  """
+
+test "at 1280 by 800, a wedding's card, the requests, the rack and the foundry are all in view" {
+  set_time_limit(120s)
+  tab = open_each_wedding()
+  tab.resize(1280, 800)
+  expect tab.is_visible(css(".fee-warning"))
+  top = tab.bounding_box(css(".game")).y
+  for part in [".wedding-card", ".requests", ".rack", ".foundry"] {
+    box = tab.bounding_box(css(part))
+    expect box.y + box.height - top <= 800.0 and box.x + box.width <= 1280.0
+  }
+}
+
+test "a wedding's card fits a phone and a tablet" {
+  set_time_limit(120s)
+  tab = open_each_wedding()
+  for width in [320, 640] {
+    tab.resize(width, 800)
+    for part in ["html", ".wedding-card", ".foundry"] {
+      expect not tab.overflows_horizontally(css(part))
+    }
+  }
 }

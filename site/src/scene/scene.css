@@ -1,4 +1,4 @@
-.scene { display: block; width: 100%; }
+.scene { display: block; width: 100%; max-height: var(--scene-height, none); }
 .star { fill: #fff; opacity: 0.35; }
 .moon { fill: #fdf0cd; }
 .mountains { fill: #65467a; }

@@ -2,8 +2,9 @@
   container-type: inline-size;
   display: flex;
   flex-direction: column;
-  gap: 10px;
-  padding: 12px 14px 14px;
+  gap: var(--rack-padding, 10px);
+  padding-block: var(--rack-padding, 12px 14px);
+  padding-inline: 14px;
   border: 1px solid var(--border);
   border-radius: 12px;
   background: var(--card);
@@ -31,7 +32,7 @@ h2 small { margin-left: 6px; }
   min-width: 0;
   height: auto;
   margin: 0 1.5px;
-  padding: 6px 0;
+  padding: var(--key-padding, 6px) 0;
   border: 1px solid transparent;
   border-radius: 22px 22px 7px 7px;
   background: #111228;
@@ -47,7 +48,7 @@ h2 small { margin-left: 6px; }
 .mark :global(svg) { fill: currentColor; }
 .bell-key:hover { border-color: #8384b4; }
 .bell-key[aria-pressed="true"] { border-color: var(--gold); box-shadow: 0 0 0 1px var(--gold); opacity: 1; }
-.bell-key > svg { width: 42px; max-width: 90%; height: 40px; overflow: visible; }
+.bell-key > svg { width: 42px; max-width: 90%; height: var(--key-bell-height, 40px); overflow: visible; }
 b { font-size: 0.85rem; line-height: 1.2; color: var(--foreground); }
 .hint { display: grid; grid-template-rows: 16px 16px; place-items: center; font-size: 0.68rem; white-space: nowrap; }
 .unlocks { padding: 0 3px; border-radius: 5px; background: var(--better); color: #0c2a19; font-weight: 600; line-height: 15px; letter-spacing: -0.03em; }

@@ -18,6 +18,7 @@ ul { display: grid; flex: 1; gap: 8px; margin: 0; padding: 0; list-style: none; 
   transition: border-color 0.3s, opacity 0.3s;
 }
 
+.request:has(.stakes) { row-gap: 2px; padding-block: 5px; }
 .grand { border-color: #b9688a; background: var(--festive); }
 .request.playing { border-color: var(--gold); }
 ul:has(.playing) .request:not(.playing) { opacity: 0.55; }
