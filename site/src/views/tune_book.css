@@ -5,3 +5,6 @@ h2 { margin: 0; font-size: 1.4rem; }
 .lamp { color: var(--gold); }
 .lacking:empty::before { content: "–"; color: var(--muted-foreground); }
 .fix small { display: flex; flex-wrap: wrap; gap: 0 0.3em; color: var(--muted-foreground); }
+
+/* The table numbers the columns that it's sorted by, which only puzzles a player. */
+.tune-book :global(th small) { display: none; }

@@ -83,3 +83,9 @@ test "a fix names the building that it needs, and its cost includes those on the
   expect fix_for(tab, "Dot's Polka") == "F5 G5 A5 1,424 coins with a timber frame"
   expect fix_for(tab, "Olive's Rhyme") == ""
 }
+
+test "the columns that the book is sorted by have no numbers" {
+  tab = open_game()
+  tab.click("Tune book")
+  expect text_of(tab, "th:has(button)") == "Tune | Street | Gaps | Heard whole"
+}
