@@ -1,5 +1,6 @@
 text { fill: #dcd8f2; font-size: 10.5px; text-anchor: middle; }
 .unknown text { fill: #a09fc8; }
+.first-bell { display: none; }
 
 .paint-0 { --paint: #f0cf9e; --tiles: #b0523f; }
 .paint-1 { --paint: #e3a08f; --tiles: #6d3f55; }
@@ -47,6 +48,27 @@ text { fill: #dcd8f2; font-size: 10.5px; text-anchor: middle; }
   .sails, .coin, .dancer { animation: none; }
 }
 
-@container (width < 560px) {
-  text { font-size: 16px; }
+/* The picture shrinks to fit a phone, so its words grow. */
+@media (width < 960px) {
+  text { font-size: 15px; }
+}
+
+/* From here down, a street's bell has to go over its houses. */
+@media (width < 640px) {
+  text { font-size: 22px; }
+  .unknown text { fill: #bfbde0; }
+  .name { translate: 0 0.5em; }
+  tspan { display: none; }
+  .first-bell { display: inline; }
+  .market { translate: -68px 3px; }
+  .weavers, .silver { translate: -20px; }
+  .castle { translate: -10px; }
+}
+
+@media (width < 480px) {
+  text { font-size: 28px; }
+}
+
+@media (width < 350px) {
+  text { font-size: 31px; }
 }

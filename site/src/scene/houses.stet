@@ -45,10 +45,13 @@ pub view StreetScene(street: Street) {
         />
       }
     </g>
-    <text y="14">
+    <text class="name" y="14">
       {street.title}
-      if not @is_known { " · {note_name(street.first_bell())}" }
+      if not @is_known { <tspan>" · {note_name(street.first_bell())}"</tspan> }
     </text>
+    if not @is_known {
+      <text class="first-bell" y="-4">{note_name(street.first_bell())}</text>
+    }
   </g>
 }
 

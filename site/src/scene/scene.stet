@@ -14,16 +14,26 @@ pub view Scene() {
     <Sky/>
     if saved.game.is_won() { <Fireworks/> }
 
-    // The land and the sky run on past both sides, for when the picture has to be less tall.
-    <path class="mountains" d="M-100 290 Q-40 290 0 262 q60 -42 130 -20 t150 -12 t170 -2 t170 -14 t220 -14 l100 28 V400 H-100z"/>
-    <path
-      class="far"
-      d="M-100 304 L0 300 C180 292 300 264 400 259 S600 256 670 244 S780 228 840 232 l100 6 V400 H-100z"
-    />
-    for street in [Street.market, :silver, :castle] { <StreetScene street={street}/> }
-    <path class="middle" d="M-100 339 L0 335 C120 330 200 316 330 315 S640 312 840 302 l100 -5 V400 H-100z"/>
-    for street in [Street.mill, :weavers, :abbey] { <StreetScene street={street}/> }
-    <path class="near" d="M-100 372 L0 370 C200 366 500 378 840 372 h100 V400 H-100z"/>
+    // The land and the sky run on past the edges, for when the picture has to be another shape.
+    <g class="far-ridge">
+      <path
+        class="mountains"
+        d="M-100 290 Q-40 290 0 262 q60 -42 130 -20 t150 -12 t170 -2 t170 -14 t220 -14 l100 28 V480 H-100z"
+      />
+      <path
+        class="far"
+        d="M-100 304 L0 300 C180 292 300 264 400 259 S600 256 670 244 S780 228 840 232 l100 6 V480 H-100z"
+      />
+      for street in [Street.market, :silver, :castle] { <StreetScene street={street}/> }
+    </g>
+    <g class="middle-ridge">
+      <path
+        class="middle"
+        d="M-100 339 L0 335 C120 330 200 316 330 315 S640 312 840 302 l100 -5 V480 H-100z"
+      />
+      for street in [Street.mill, :weavers, :abbey] { <StreetScene street={street}/> }
+    </g>
+    <path class="near" d="M-100 372 L0 370 C200 366 500 378 840 372 h100 V480 H-100z"/>
     for street in [Street.yard, :fish, :orchard] { <StreetScene street={street}/> }
     <BellTower/>
   </svg>
@@ -42,7 +52,7 @@ view Sky() {
       <stop offset="1" stop-color="#ffd479" stop-opacity="0"/>
     </radialGradient>
   </defs>
-  <rect x="-100" width="1040" height="400" fill="url(#dusk)"/>
+  <rect class="dusk" x="-100" width="1040" height="400" fill="url(#dusk)"/>
 
   // Squares scatter well enough for stars. They're faint, so that they aren't taken for notes.
   for i in 1..46 {

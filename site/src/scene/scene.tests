@@ -55,3 +55,23 @@ test "there's no bunting for a wedding with gaps, or for another whole tune on i
   wait(7s)
   expect text_of(tab, ".requests h2") == "Requests, day 6" and tab.count(css(".bunting")) == 0
 }
+
+test "on a phone, every street's name is large enough to read, and clear of the others" {
+  set_time_limit(120s)
+  tab = open_game()
+  for width in [667, 639, 480, 350, 320] {
+    tab.resize(width, 800)
+    (scene, names) = (tab.bounding_box(css(".scene")), tab.bounding_boxes(css(".street .name")))
+    expect names.size == 9
+    for i, name in names {
+      expect name.height >= 12.0
+      expect name.x + name.width <= scene.x + scene.width
+      expect name.y + name.height <= scene.y + scene.height
+      for other in names[..i] {
+        expect other.x + other.width < name.x or other.y + other.height < name.y
+      }
+    }
+  }
+
+  expect text_of(tab, ".street.fish text") == "Fish Row | F♯5"
+}

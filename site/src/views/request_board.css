@@ -18,7 +18,6 @@ ul { display: grid; flex: 1; gap: 8px; margin: 0; padding: 0; list-style: none; 
   transition: border-color 0.3s, opacity 0.3s;
 }
 
-.request:has(.stakes) { row-gap: 2px; padding-block: 5px; }
 .grand { border-color: #b9688a; background: var(--festive); }
 .request.playing { border-color: var(--gold); }
 ul:has(.playing) .request:not(.playing) { opacity: 0.55; }
@@ -31,3 +30,8 @@ p { margin: 0; font-size: 0.8rem; color: var(--muted-foreground); }
 .stakes { display: grid; grid-column: span 2; grid-template-columns: auto 1fr; align-items: center; gap: 5px; line-height: 1.25; color: var(--worse); }
 .winning { color: var(--gold); }
 button { padding-inline: 0; }
+
+/* Beside the town, a wedding day's extra line mustn't push the foundry down. */
+@media (width >= 960px) {
+  .request:has(.stakes) { row-gap: 2px; padding-block: 5px; }
+}
