@@ -3,6 +3,7 @@ import json { Json }
 import random
 import ./building { Building }
 import ./fees { fee, is_whole }
+import ./pitch { Bells }
 import ./requests { Request, deal, requests_per_day }
 import ./ringer { Ringing, Stroke, is_ringers_key }
 import ./streets { Street, reach }
@@ -63,12 +64,25 @@ pub type Game {
 
 pub Game is Json
 
+fn usual_requests(
+  seed: Int,
+  day: Int,
+  known: [Person],
+  bells: Bells,
+  delighted: Set<PersonId>,
+) -> List<Request> {
+  var rng = random.stream(seed, day)
+  deal(edit rng, known, bells, delighted)
+}
+
 // Here and below, `people` are the townspeople that the game's seed gives.
 pub fn Game.new(seed: Int, people: [Person]) -> Game {
   claim result.seed == seed and result.delighted.is_empty() and result.tower.hung.is_empty()
 
-  var rng = random.stream(seed, 1)
-  Game { seed, requests: deal(edit rng, people[..people_per_street], Tower().bells(), Set()) }
+  Game {
+    seed,
+    requests: usual_requests(seed, 1, people[..people_per_street], Tower().bells(), Set()),
+  }
 }
 
 pub fn Game.people_known(self) -> Size { @streets_known * people_per_street }
@@ -90,8 +104,7 @@ pub fn Game.prize(self, request: Request, strokes: [Stroke]) -> Int {
 fn Game.start_next_day(edit self, people: [Person]) {
   known = people[..@people_known()]
   @day += 1
-  var rng = random.stream(@seed, @day)
-  @requests = deal(edit rng, known, @tower.bells(), @delighted)
+  @requests = usual_requests(@seed, @day, known, @tower.bells(), @delighted)
 
   if @wedding is some(standing) and standing.stands_on(@day) {
     if standing.day == @day { @requests = standing.ahead_of(@requests) }
@@ -241,6 +254,11 @@ pub fn Game.settle(edit self, performance: Performance, people: [Person]) {
   }
 
   claim every person in @inviters { (old @inviters).has(person) or @wedding?.person == person }
+
+  // Only a booking changes who asks, and only on its own day.
+  claim if succeeds and not (@wedding is some(next) and next.is_booked and next.day == @day) {
+    @requests == usual_requests(@seed, @day, people[..@people_known()], @tower.bells(), @delighted)
+  }
 
   claim identical(@tower, old @tower) and @streets_known == old @streets_known
   claim @won_on == old @won_on or @won_on == old @day

@@ -1,9 +1,9 @@
 // How to make a tune whole in the present building, by recasting other bells if need be.
 import ./building { Building }
 import ./fees { is_whole }
-import ./fix { missing_bells }
+import ./fix { missing_bells, part_is_lighter }
 import ./pitch { BronzePitch, bicycle_bell, weight }
-import ./ringer { Shift, rehearse }
+import ./ringer { Shift, covered, rehearse }
 import ./tower { Tower }
 import ./tune { Note }
 
@@ -17,6 +17,12 @@ pub spec fn Retuning.fits(self, notes: [Note], building: Building) -> Bool {
     and every note in notes {
       note.pitch + @shift == bicycle_bell or any bell in @bells { bell == note.pitch + @shift }
     }
+}
+
+pub spec fn Retuning.has_no_spare_bell(self, notes: [Note]) -> Bool {
+  every bell in @bells {
+    any note in notes { note.pitch + @shift == bell }
+  }
 }
 
 pub fn Retuning.lacking(self, tower: Tower) -> List<BronzePitch> {
@@ -36,9 +42,7 @@ pub spec fn Retuning.is_as_good_as(self, other: Retuning, tower: Tower) -> Bool 
 
 fn retuning_in_key(notes: [Note], tower: Tower, shift: Shift) -> Retuning? {
   claim if result is some(found) {
-    found.shift == shift and found.fits(notes, tower.building) and every bell in found.bells {
-      any note in notes { note.pitch + shift == bell }
-    }
+    found.shift == shift and found.fits(notes, tower.building) and found.has_no_spare_bell(notes)
   }
 
   claim every other: Retuning {
@@ -49,17 +53,31 @@ fn retuning_in_key(notes: [Note], tower: Tower, shift: Shift) -> Retuning? {
 
   building = tower.building
   if not notes.all(note => building.deepest <= note.pitch + shift <= bicycle_bell) { return none }
-  bells = missing_bells(notes, Tower(), shift)
-  if bells.size > building.hooks { return none }
-  Retuning { shift, bells }
+  needed = Retuning { shift, bells: missing_bells(notes, Tower(), shift) }
+  prove every note in notes {
+    if BronzePitch.of(note.pitch + shift) is some(bell) { needed.bells.has(bell) }
+  }
+
+  // Any other retuning in this key has all of these bells.
+  prove every other: Retuning {
+    if other.shift == shift and other.fits(notes, building) {
+      needed.bells.size <= other.bells.size
+        and needed.pounds_lacking(tower) <= other.pounds_lacking(tower)
+    }
+  } by {
+    if other.shift == shift and other.fits(notes, building) {
+      part_is_lighter(needed.bells, other.bells)
+      part_is_lighter(needed.lacking(tower), other.lacking(tower))
+    }
+  }
+
+  if needed.bells.size <= building.hooks { needed } else { none }
 }
 
 // This is none if no bells would let the building ring the tune whole.
 pub fn lightest_retuning(notes: [Note], tower: Tower) -> Retuning? {
   claim if result is some(best) {
-    best.fits(notes, tower.building) and every bell in best.bells {
-      any note in notes { note.pitch + best.shift == bell }
-    }
+    best.fits(notes, tower.building) and best.has_no_spare_bell(notes)
   }
 
   // No other key that fits lacks less bronze, or as little and is lower.
@@ -71,6 +89,16 @@ pub fn lightest_retuning(notes: [Note], tower: Tower) -> Retuning? {
 
   var lightest: Retuning? = none
   for shift in -bicycle_bell..=bicycle_bell {
+    invariant if lightest is some(best) {
+      best.shift < shift and best.fits(notes, tower.building) and best.has_no_spare_bell(notes)
+    }
+
+    invariant every other: Retuning {
+      if other.shift < shift and other.fits(notes, tower.building) {
+        lightest is some(best) and best.is_as_good_as(other, tower)
+      }
+    }
+
     found = retuning_in_key(notes, tower, shift) else continue
     if lightest is some(best) and best.pounds_lacking(tower) <= found.pounds_lacking(tower) {
       continue
@@ -88,6 +116,8 @@ pub fn makes_whole(notes: [Note], tower: Tower, retuned: Tower) -> Bool {
   claim result
 
   best = lightest_retuning(notes, tower) else return true
-  not best.bells.all(bell => retuned.hung.has(bell))
-    or is_whole(rehearse(notes, retuned.bells()).strokes)
+  if not best.bells.all(bell => retuned.hung.has(bell)) { return true }
+  prove every note in notes { retuned.bells().has(note.pitch + best.shift) }
+  prove covered(notes, retuned.bells(), best.shift) == notes.size
+  is_whole(rehearse(notes, retuned.bells()).strokes)
 }
