@@ -99,3 +99,8 @@ test "a wedding's card fits a phone and a tablet" {
     }
   }
 }
+
+test "random clicking breaks nothing around a wedding" {
+  set_time_limit(120s)
+  open_each_wedding().run_random_steps(30)
+}

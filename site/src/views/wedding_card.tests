@@ -123,3 +123,20 @@ test "a save from before there were grand weddings has no invitation until its n
   expect text_of(tab, ".terms h2, .when")
     == "Juno's grand wedding | Tinker's Yard, day 44, in 3 days"
 }
+
+test "a booking doesn't replace an unreadable save that its tab hasn't heard of" {
+  tab = open_junos_invitation(1000)
+  tab.store(:local, "game", "garbage", is_heard: false)
+  tab.click("Book for 100 coins")
+  expect saved_text(tab) == "garbage" and tab.is_visible("Start a new town")
+}
+
+test "an invitation can be booked while its last day's tune is being rung" {
+  tab = open_junos_invitation(1000)
+  tab.press("1")
+  wait(10s)
+  tab.press("1")
+  tab.click("Book for 100 coins")
+  wait(10s)
+  expect text_of(tab, ".when, .booked") == "Tinker's Yard, day 5, in 1 day | Booked"
+}
