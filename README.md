@@ -81,15 +81,34 @@ Press `?` for help and the keys. The game is saved in the browser.
 - There are always three requests. A performance is paid only if it's one of them, with that
   person's tune, in the town and on the day that it began. Paying it ends that day.
 - The fee is what the streets in earshot give for each note that rang, times the occasion's rate.
-  That's just what was offered, unless your bells have changed since.
+  With any purse and pledge, that's just what was offered, unless your bells have changed since.
+- **A pledge is taken once.** Booking goes through exactly when it's for the invitation that stands,
+  in that town, and you can pay. It changes only your coins and that invitation. That the invitation
+  that's drawn is the one that reaches these rules is only tested.
+- **The pledge comes back, with the purse and bunting, exactly when the booked wedding is rung whole
+  on its day.** Any other performance pays just its fee. The booking ends with that day, bunting
+  stays, and no job, building or ordinary request changes a standing wedding's terms.
+- **Hanging the bells that are worked out for a wedding makes its tune whole,** and the present
+  building would hold them if it were empty. The tune uses every one. No other key that fits lacks
+  less bronze, or as little and is lower. That the rack marks them, the card names those that are
+  lacking and a bill counts the notes is only tested.
+- Each new day with no wedding standing brings an invitation for three days later, if a lamp is lit
+  and anyone in the tune book qualifies. It's from the one with the most gaps, or the first by title.
+  Who qualifies is only tested.
+- The requests are dealt as usual on every day but a booked wedding's, when the wedding is first.
+  That the other two are then other people's, and that a player who never books gets just what they
+  did before there were grand weddings, is only tested.
+- On that day, the ringer's choice is the wedding if it would be whole, and otherwise nothing. That
+  *Keep ringing* then switches itself off, and never books, is only tested.
 - A lamp is lit by a paid performance with no gaps, and by nothing else. No move puts one out or
   loses a street, and the game is won exactly when all 36 are lit.
 - An offer promises a lamp exactly when its notes would light one. That a ringing request's card is
   given the notes of that performance is only tested.
 - *New town* erases the game only after you've said yes, and the code that sets an unreadable save
   aside can only be reached by that question's yes. The only other code that can write to the
-  browser's storage is for the first save, a job, a building, a fee and muting. That each of those
-  saves what it should, and that they and *New town* leave an unreadable save alone, is only tested.
+  browser's storage is for the first save, a job, a building, a booking, a fee and muting. That each
+  of those saves what it should, and that they and *New town* leave an unreadable save alone, is only
+  tested.
 
 The claims in app.stet and state/ rest on Stet's experimental model of a page, and are about the
 game as this tab last heard of it. Most claims say nothing of a call that panics, as one would on a
@@ -100,6 +119,8 @@ sum too large for 64 bits, which only a save edited by hand could reach.
 A save is checked each time that it's read. It's refused if its bronze doesn't add up, its bells
 don't fit its building, it hasn't three requests, or its ending doesn't match its lamps. So is one
 with negative coins or bronze, a day before the first, or a bell, street or person that doesn't exist.
+So is one whose wedding doesn't suit its day, its requests or who has invited you, or that has bunting
+on a house that's unlit or never invited you.
 
 ### Only tested
 
@@ -142,10 +163,18 @@ with negative coins or bronze, a day before the first, or a bell, street or pers
   `game.unread`. A tab that's open stops its tune and *Keep ringing*, and asks too. If the save can
   be read again, the question goes and the tab shows that game. If the browser is too full to set the
   text aside, it stays where it is, and the new town is played unsaved.
+- A grand wedding's other two requests are from the first two others who'd have asked that day.
+- While a grand wedding is ringing, its card and every bill go by that performance, in its key and
+  with the notes that have gone by.
+- The marked bells follow your present bells and building, so a job or a building can move them.
+- What was won or lost is said in the sky and in a notice, in the tab that rang it. The winner's
+  message also counts weddings that are rung whole after the win.
 
 ## Limits
 
 - A browser that's killed may lose the last minute of play.
+- A tab that's still running the page from before grand weddings drops them, and their bunting, when
+  it saves. Reload any such tab.
 - A save that was edited by hand is accepted if it passes the checks above, even one that was won on
   day −5. So is one with 2⁶³ − 1 coins, which then gets an error in place of each fee.
 
