@@ -23,6 +23,7 @@ It's written in Stet, whose pages are experimental. It has been tried only in Ch
   handcart, a timber frame, a brick belfry, and at last the great tower.
 - **Open the tune book** to see what each tune lacks, and to practice it for no fee.
 - **Book a grand wedding** when you're invited, and retune for it. Rung whole, it wins a purse.
+- ***Hear it again*** replays the tune that has just been rung, gaps and all.
 
 Press `?` for help and the keys. The game is saved in the browser.
 
@@ -46,6 +47,21 @@ Press `?` for help and the keys. The game is saved in the browser.
 - ***Keep ringing*** never books. On the day it takes the grand wedding if that would be whole, and
   otherwise switches itself off and says why.
 - **Winning** takes only the 36 lamps, and leaves a booking standing.
+
+## Hearing a tune again
+
+- **Once a request or a practice has finished,** the sky has a *Hear it again* button, and R does the
+  same. Neither is there while any tune is ringing, or when the sky shows no tune.
+- **A replay is the tune as it was rung,** with the same key, timing, notes and gaps. A bell that's
+  been cast since fills no gap. Afterward the sky says how many notes rang, and the button is back.
+- **Only bells that you own ever sound, even in a replay.** So the notes of a bell that you've melted
+  or recast since are silent, drawn hollow and not counted. Every replay starts from the performance
+  itself, so they come back if you cast that bell again.
+- **It changes nothing in the saved game.** It earns nothing, lights no lamp, and leaves the day and
+  any booking alone. A request or a practice cuts it short, *Keep ringing* waits for it, and muting
+  silences it.
+- **Each tab has its own last tune,** and forgets it on a reload, in a new town, at the winner's peal,
+  or when the save can't be read.
 
 ## Its rules
 
