@@ -61,6 +61,9 @@ pub fn Ringing.new(notes: [Note], bells: Bells) -> Ringing {
   Ringing { notes, shift: best_fit(notes, bells).shift }
 }
 
+// The same tune in the same key, before its first note.
+pub fn Ringing.from_the_top(self) -> Ringing { Ringing { notes: @notes, shift: @shift } }
+
 pub fn Ringing.is_over(self) -> Bool { @strokes.size == @notes.size }
 
 // The bells are passed for each note, since one may be cast or melted in the middle of a tune.
