@@ -3,6 +3,7 @@ import widgets/toasts
 import ../rules/game { Performance }
 import ../rules/offers { offer_for, ringers_choice }
 import ../rules/pitch { Bells, is_natural }
+import ../rules/replay { Replay }
 import ../rules/requests { Request }
 import ../rules/ringer { Ringing, rehearse }
 import ../rules/town { Person, PersonId }
@@ -15,15 +16,31 @@ pub type Outcome =
   | paid(coins: Int, is_first_whole: Bool, wedding_news: Text?)
   | overtaken
   | practiced
+  | replaying(Replay)
+  | replayed(original: Ringing)
 
 pub data Recital { person: Person, ringing: Ringing, outcome: Outcome = :ringing }
+
+// How the tune will have gone, if the bells stay as they are.
+pub fn Recital.finished_on(self, bells: Bells) -> Ringing {
+  if @outcome is :replaying(again) { again.finished_on(bells) } else { @ringing.finished_on(bells) }
+}
+
+// The request or the practice that can be heard again, which is none while a tune is ringing.
+pub fn Recital.replayable(self) -> Ringing? {
+  match @outcome {
+    :ringing | :replaying(_) => none
+    :paid(_, _, _) | :overtaken | :practiced => @ringing
+    :replayed(original) => original
+  }
+}
 
 pub var recital: Recital? = none
 
 // The request that was taken last, as it was before its first note.
 var taken: Performance? = none
 
-// How this person's tune has gone so far, if it's being rung now.
+// How this person's tune has gone so far, if it's being rung now as a request or a practice.
 pub fn progress_of(id: PersonId) -> Ringing? {
   current = try @recital
   if current.person.id != id or current.outcome != :ringing { return none }
@@ -107,6 +124,7 @@ pub action perform(request: Request) {
   skip if running
 
   practice.stop()
+  replay.stop()
   celebrate.stop()
   begun = saved.begin(request)
   person = saved.people[request.person]
@@ -119,9 +137,25 @@ pub action perform(request: Request) {
 pub action practice(person: Person) {
   restart if running
 
+  replay.stop()
   celebrate.stop()
   ringing = await ring_through(person, saved.begin_practice(person), is_paid: false)
   @recital = Recital { person, ringing, outcome: :practiced }
+}
+
+pub action replay() {
+  skip if running
+
+  last = @recital else return
+  person = last.person
+  var again = Replay(last.replayable() else return)
+  for note in person.tune.notes {
+    if again.ring_next(saved.bells) is some(bell) { ropes.pull(bell) }
+    @recital = Recital { person, ringing: again.so_far, outcome: :replaying(again) }
+    await sleep(person.tune.dance.tick * note.ticks)
+  }
+
+  @recital = Recital { person, ringing: again.so_far, outcome: :replayed(again.original) }
 }
 
 // Clears the sky for the good news, and rings down the scale as a church does for a festival.
@@ -150,7 +184,7 @@ pub fn set_automatic(is_on: Bool) {
 }
 
 task carry_on {
-  run while @is_automatic and not perform.running and not practice.running
+  run while @is_automatic and not perform.running and not practice.running and not replay.running
 
   await sleep(1500ms)
   if ringers_choice(saved.game, saved.people) is some(request) {
@@ -168,6 +202,7 @@ task clear_stage {
 
   perform.stop()
   practice.stop()
+  replay.stop()
   celebrate.stop()
   set_automatic(false)
   @recital = none

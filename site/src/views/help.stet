@@ -2,12 +2,13 @@
 import widgets/dialog
 import widgets/shortcuts { Command }
 
-pub type Shortcut = ring(Int) | keep_ringing | tune_book | mute | help
+pub type Shortcut = ring(Int) | replay | keep_ringing | tune_book | mute | help
 
 pub const commands: List<Command<Shortcut>> = [
   Command { id: :ring(0), label: "Ring the first request", keys: "1" },
   Command { id: :ring(1), label: "Ring the second", keys: "2" },
   Command { id: :ring(2), label: "Ring the third", keys: "3" },
+  Command { id: :replay, label: "Hear it again", keys: "r" },
   Command { id: :keep_ringing, label: "Keep ringing, or stop", keys: "k" },
   Command { id: :tune_book, label: "Open the tune book", keys: "b" },
   Command { id: :mute, label: "Mute or unmute", keys: "m" },

@@ -1,4 +1,4 @@
-import test_tabs { role, wait }
+import test_tabs { css, role, wait }
 import ../helpers { SilentSpeaker, open_game, text_of }
 import ../sound/speaker { Speaker }
 
@@ -49,4 +49,11 @@ test "the help explains grand weddings" {
   tab = open_game()
   tab.click("Help")
   expect tab.has_text(role(:dialog, "How to play"), "pledging a third of its purse")
+}
+
+test "the help lists the key for hearing a tune again" {
+  tab = open_game()
+  tab.click("Help")
+  position = tab.texts(css(".help dt")).find("Hear it again") else panic("it isn't listed")
+  expect tab.texts(css(".help dd"))[position] == "R"
 }

@@ -6,6 +6,8 @@
   pointer-events: none;
 }
 
+header { display: flex; justify-content: space-between; align-items: center; gap: 8px; }
+button { flex: none; pointer-events: auto; }
 h2 { margin: 0; font-size: 1.4rem; }
 p { margin: 0; }
 .key { margin-bottom: 10px; font-size: 0.85rem; color: #cfcbea; }

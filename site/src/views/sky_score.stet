@@ -1,4 +1,5 @@
 // The tune that's being rung, written across the sky, with the ringer's key and what it earned.
+import icons { Icon }
 import ../rules/pitch { letter }
 import ../rules/town { population }
 import ../state/saved
@@ -19,12 +20,13 @@ expect key_text(0, -1) == "down 1 semitone, from C to B"
 
 fn outcome_text(recital: Recital) -> Text {
   match recital.outcome {
-    :ringing => ""
+    :ringing | :replaying(_) => ""
     :paid(coins, is_first_whole, _) => {
       earned = "{notes_text(recital.ringing)} rang, for {coins.with_noun("coin", "coins")}."
       if is_first_whole { "{earned} {recital.person.name} lights a lamp for you!" } else { earned }
     }
     :practiced => "{notes_text(recital.ringing)} rang. It was only practice."
+    :replayed(_) => "{notes_text(recital.ringing)} rang. It was only a replay."
     :overtaken => "The game moved on in another tab, so there's no fee for this one."
   }
 }
@@ -40,12 +42,19 @@ pub view SkyScore() {
 view NowRinging(recital: Recital) {
   live person = recital.person
 
-  <h2>{@person.tune_title()}</h2>
+  <header>
+    <h2>{@person.tune_title()}</h2>
+    if recital.replayable() is not none {
+      <button class="small" on.click={stage.replay()}>
+        <Icon name={icons.repeat}/>"Hear it again"
+      </button>
+    }
+  </header>
   <p class="key">
     "For the {@person.trade} of {@person.street.title}, "
     "rung {key_text(@person.tune.keynote, recital.ringing.shift)}"
   </p>
-  <Score ringing={recital.ringing.finished_on(saved.bells)} played={recital.ringing.strokes.size}/>
+  <Score ringing={recital.finished_on(saved.bells)} played={recital.ringing.strokes.size}/>
 }
 
 view Welcome() {
