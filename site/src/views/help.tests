@@ -57,3 +57,10 @@ test "the help lists the key for hearing a tune again" {
   position = tab.texts(css(".help dt")).find("Hear it again") else panic("it isn't listed")
   expect tab.texts(css(".help dd"))[position] == "R"
 }
+
+test "at 1280 by 800, all of the help is in view, with its margin" {
+  tab = open_game()
+  tab.click("Help")
+  (help, keys) = (tab.bounding_box(css(".help")), tab.bounding_box(css(".help dl")))
+  expect keys.y + keys.height + 20.0 <= help.y + help.height <= 800.0
+}

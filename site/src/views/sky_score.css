@@ -6,8 +6,14 @@
   pointer-events: none;
 }
 
-header { display: flex; justify-content: space-between; align-items: center; gap: 8px; }
-button { flex: none; pointer-events: auto; }
+/* The button's room is kept for it, so that nothing moves as it comes and goes. */
+header { display: grid; grid-template-columns: 1fr 8.25rem; align-items: center; min-height: 1.75rem; }
+button { justify-self: end; pointer-events: auto; }
+
+@media (pointer: coarse) {
+  header { min-height: 2.25rem; }
+}
+
 h2 { margin: 0; font-size: 1.4rem; }
 p { margin: 0; }
 .key { margin-bottom: 10px; font-size: 0.85rem; color: #cfcbea; }
@@ -20,9 +26,10 @@ p { margin: 0; }
     --score-height: 48px;
     --note-thickness: 6px;
     position: static;
-    min-height: 11.5rem;
-    padding: 12px 14px 0;
+    min-height: 13.25rem;
+    padding: 12px 14px;
   }
 
+  header { margin-bottom: 4px; }
   h2 { font-size: 1.2rem; }
 }

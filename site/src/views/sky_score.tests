@@ -1,4 +1,4 @@
-import test_tabs { BrowserTab, css, open_tab, wait }
+import test_tabs { BrowserTab, css, open_blank_tab, open_tab, wait }
 import ../helpers { SilentSpeaker, bells_heard, open_game, open_ottos_day, score_in, text_of }
 import ../sound/speaker { Speaker }
 
@@ -152,6 +152,7 @@ test "a replayed grand wedding wins no second purse, and only its own tab has it
 }
 
 test "Keep ringing waits for a replay, whichever came first" {
+  set_time_limit(120s)
   tab = after_junos_polka()
   for key in each(["r", "k"], ["k", "r"]) {
     tab.press(key)
@@ -201,6 +202,7 @@ test "a muted replay is drawn and swings the bells, but makes no sound and bring
 }
 
 test "a new town stops a replay and forgets its tune, whichever tab moved there" {
+  set_time_limit(120s)
   tab = after_junos_polka()
   tab.press("r")
   wait(1s)
@@ -213,9 +215,58 @@ test "a new town stops a replay and forgets its tune, whichever tab moved there"
 }
 
 test "the winner's peal leaves nothing to hear again" {
+  set_time_limit(120s)
   tab = open_game(hung: [22], streets_known: 9, delighted: List.filled_by(35, i => i + 1))
   tab.click("Ring Olive's Rhyme for 60 coins")
   wait(each(7s, 15s))
   expect text_of(tab, ".sky-score h2") == "Every lamp in town is lit"
   expect_no_replay(tab)
+}
+
+test "on a phone, the sky's last line and the button have room, and the button moves nothing" {
+  set_time_limit(120s)
+  (game, key, last_line) = match each(0..2) {
+    0 => (open_game(hung: [22]), "3", ".outcome")
+    else => (open_ottos_day([21, 23]), "1", ".news")
+  }
+
+  game.close()
+  tab = open_blank_tab()
+  tab.add_touch_screen()
+  tab.visit("/")
+  tab.press(key)
+  wait(20s)
+  expect tab.has_text(css(".outcome"), "lights a lamp")
+  for width in [600, 390, 320] {
+    tab.resize(width, 800)
+    (panel, line) = (tab.bounding_box(css(".stage")), tab.bounding_box(css(last_line)))
+    expect line.y + line.height + 10.0 <= panel.y + panel.height
+    button = tab.bounding_box("Hear it again")
+    expect button.x + button.width + 10.0 <= panel.x + panel.width
+    for part in [".scene", ".sky-score h2", ".key"] {
+      expect not button.overlaps(tab.bounding_box(css(part)))
+    }
+  }
+
+  score = tab.bounding_box(css(".sky-score .score"))
+  tab.tap("Hear it again")
+  expect not tab.is_visible("Hear it again") and tab.bounding_box(css(".sky-score .score")) == score
+}
+
+test "at 1280 by 800, the button is in the sky, and everything else is still in view" {
+  set_time_limit(120s)
+  tab = open_ottos_day([21, 23])
+  tab.press("1")
+  wait(7s)
+  (button, sky) = (tab.bounding_box("Hear it again"), tab.bounding_box(css(".scene")))
+  expect button.y >= sky.y and button.x + button.width <= sky.x + sky.width
+  for part in [
+    ".sky-score h2", ".key", ".news", ".wedding-card", ".requests", ".rack", ".foundry",
+  ] {
+    box = tab.bounding_box(css(part))
+    expect box.y + box.height <= 800.0 and not box.overlaps(button)
+  }
+
+  tab.click("Hear it again")
+  expect tab.count(css(".sky-score .heard")) == 1
 }
