@@ -27,10 +27,12 @@ with Speaker = BrowserSpeaker {}
 claim never uses Speaker.play except [ropes.pull]
 claim never uses speaker.play_stroke except [ropes.pull]
 
-// A rope is pulled only for a tune's own note, its replay, the winner's peal or a bell that's picked.
-claim never uses ropes.pull except [stage.strike, stage.replay, stage.celebrate, shop.select]
+// A rope is pulled only for a tune's own note, its replay, the winner's peal or a bell that's
+// picked.
+claim never uses ropes.pull except [stage.strike, stage.strike_again, stage.celebrate, shop.select]
 
-// Every request and practice is rung in a key from one of these two, which claim that it's the ringer's.
+// Every request and practice is rung in a key from one of these two, which claim that it's the
+// ringer's.
 claim before stage.ring_through(_, ringing, _) {
   (any saved.begin returned begun { begun.ringing == ringing })
     or any saved.begin_practice returned begun { begun == ringing }

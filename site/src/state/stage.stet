@@ -3,7 +3,7 @@ import widgets/toasts
 import ../rules/game { Performance }
 import ../rules/offers { offer_for, ringers_choice }
 import ../rules/pitch { Bells, is_natural }
-import ../rules/replay { Replay }
+import ../rules/replay { Replay, repeated }
 import ../rules/requests { Request }
 import ../rules/ringer { Ringing, rehearse }
 import ../rules/town { Person, PersonId }
@@ -143,14 +143,31 @@ pub action practice(person: Person) {
   @recital = Recital { person, ringing, outcome: :practiced }
 }
 
+// Rings a replay's next note, if it rang before and its bell is still there.
+fn strike_again(edit again: Replay) {
+  require not again.so_far.is_over()
+  spec wanted = old repeated(again.original.strokes[again.so_far.strokes.size], saved.bells)
+  claim before ropes.pull(bell, is_paid) { wanted == some(bell) and not is_paid }
+  claim ropes.pull.calls.size == if wanted is none { 0 } else { 1 }
+  claim again.so_far.strokes == old again.so_far.strokes + [wanted]
+  claim again.original == old again.original
+
+  if again.ring_next(saved.bells) is some(bell) { ropes.pull(bell) }
+}
+
 pub action replay() {
   skip if running
+
+  // A replay changes nothing in the saved game.
+  claim never uses Storage.set
+  claim never uses saved.make_move
+  claim never uses ropes.pull except [strike_again]
 
   last = @recital else return
   person = last.person
   var again = Replay(last.replayable() else return)
   for note in person.tune.notes {
-    if again.ring_next(saved.bells) is some(bell) { ropes.pull(bell) }
+    strike_again(edit again)
     @recital = Recital { person, ringing: again.so_far, outcome: :replaying(again) }
     await sleep(person.tune.dance.tick * note.ticks)
   }
