@@ -214,6 +214,63 @@ test "a new town stops a replay and forgets its tune, whichever tab moved there"
   expect_no_replay(tab)
 }
 
+test "whatever another tab does to the bells in mid-replay, the sky shows how it will end" {
+  (tab, founder) = (after_junos_polka(), open_tab("/"))
+  (key, job, score) =
+    each(("A♭5", "Cast A♭5", polka_score), ("B♭5, yours", "Melt down B♭5", ".oo.o.oo...oo.o..o.."))
+
+  tab.press("r")
+  while tab.count(css(".sky-score .heard")) < 7 { wait(50ms) }
+  order(founder, key, job)
+  expect score_in(tab, ".sky-score") == score
+  wait(7s)
+  expect score_in(tab, ".sky-score") == score
+}
+
+test "a replay on a booked wedding's day leaves the booking and the requests alone" {
+  set_time_limit(120s)
+  tab = open_ottos_day([21, 23])
+  for button in ["Tune book", "Practice Otto's Rhyme", "Close"] { tab.click(button) }
+  wait(7s)
+  before = (text_of(tab, ".requests, .wedding-card"), tab.stored(:local, "game"))
+  tab.press("r")
+  for time in [1s, 6s] {
+    wait(time)
+    expect (text_of(tab, ".requests, .wedding-card"), tab.stored(:local, "game")) == before
+  }
+
+  expect text_of(tab, ".outcome") == "16 of 16 notes rang. It was only a replay."
+}
+
+test "two tabs replay their own tunes at once, even one that wasn't paid" {
+  (first, second) = (open_game(coins: 100, hung: [22]), open_tab("/"))
+  first.click("Ring Juno's Polka for 26 coins")
+  wait(1s)
+  second.click("Ring Olive's Rhyme for 60 coins")
+  wait(7s)
+  expect second.has_text(css(".outcome"), "no fee")
+
+  for tab in [first, second] { tab.press("r") }
+  wait(7s)
+  expect text_of(first, ".outcome") == "13 of 20 notes rang. It was only a replay."
+  expect text_of(second, ".outcome") == "20 of 20 notes rang. It was only a replay."
+  expect text_of(second, "#coins, #delighted") == "126 | 0 of 36"
+}
+
+test "a save that can't be read stops a replay, and its tune is forgotten" {
+  set_time_limit(120s)
+  tab = after_junos_polka()
+  save = tab.stored(:local, "game")
+  tab.press("r")
+  wait(1s)
+  tab.store(:local, "game", "garbage")
+  heard_so_far = bells_heard()
+  wait(7s)
+  tab.store(:local, "game", save)
+  expect bells_heard() == heard_so_far
+  expect_no_replay(tab)
+}
+
 test "the winner's peal leaves nothing to hear again" {
   set_time_limit(120s)
   tab = open_game(hung: [22], streets_known: 9, delighted: List.filled_by(35, i => i + 1))
