@@ -51,7 +51,7 @@ Press `?` for help and the keys. The game is saved in the browser.
 ## Hearing a tune again
 
 - **Once a request or a practice has finished,** the sky has a *Hear it again* button, and R does the
-  same. Neither is there while any tune is ringing, or when the sky shows no tune.
+  same. Neither works while any tune is ringing, or when the sky shows no tune.
 - **A replay is the tune as it was rung,** with the same key, timing, notes and gaps. A bell that's
   been cast since fills no gap. Afterward the sky says how many notes rang, and the button is back.
 - **Only bells that you own ever sound, even in a replay.** So the notes of a bell that you've melted
@@ -71,12 +71,19 @@ Press `?` for help and the keys. The game is saved in the browser.
   the lowest if there's a tie. A repeated note counts each time. That holds for a request's offer,
   its performance and practice, on the bells that you have as the key is chosen. So a new bell never
   leaves a tune with fewer notes, and the key always covers at least one.
-- **Every note is shifted equally.** The ringer strikes a note exactly when you own its shifted
-  pitch at that moment, and never uses another bell in its place. The timing is only tested.
+- **Every note is shifted equally.** In a request or a practice, the ringer strikes a note exactly
+  when you own its shifted pitch at that moment, and never uses another bell in its place. The timing
+  is only tested.
+- **A replay stays in the key that was rung, and a note that was silent then is silent again.** Any
+  other note is struck, on the same bell, exactly when you own that bell at that moment. That it's
+  given the tab's last request or practice, and keeps its timing, is only tested.
+- **A replay changes nothing in the saved game,** since it can't make a move or write to the
+  browser's storage. When it can begin, what cuts it short and that *Keep ringing* waits for it are
+  only tested.
 - **The speaker is only asked for bells that you own,** which are the bicycle bell and those that
   are hung. It's asked once for each stroke, unless the page is muted. Strokes come only from a
-  tune, the winner's peal or picking a bell, and no other file can use Web Audio. What the speaker
-  then sounds, and when, is only tested.
+  tune, its replay, the winner's peal or picking a bell, and no other file can use Web Audio. What
+  the speaker then sounds, and when, is only tested.
 - **Bronze is counted in whole pounds,** and every pound that you've bought is in a bell, spare, or
   lost in the furnace.
 - **Recasting or melting loses exactly what its quote says,** which is a tenth of the old bell for
@@ -158,6 +165,7 @@ on a house that's unlit or never invited you.
   out at once, and the fee is for the notes that really rang.
 - While a request is ringing, its card shows the notes that have rung, and those still to come that
   the present bells will ring in its key. So does a ringing tune's drawing in the tune book.
+  A replay is followed only in the sky, since the cards and the book are about your present bells.
 - A stroke that has begun rings out, even if you mute the page or melt its bell.
 - While the browser holds the sound back, as in a phone call, the game goes on unheard. Only the
   latest stroke is played afterward, and only if it's no more than a second late.
@@ -183,6 +191,7 @@ on a house that's unlit or never invited you.
 - While a grand wedding is ringing, its card and every bill go by that performance, in its key and
   with the notes that have gone by.
 - The marked bells follow your present bells and building, so a job or a building can move them.
+- A request that went unpaid because another tab rang that day first can be heard again too.
 - What was won or lost is said in the sky and in a notice, in the tab that rang it. The winner's
   message also counts weddings that are rung whole after the win.
 
