@@ -67,75 +67,83 @@ Press `?` for help and the keys. The game is saved in the browser.
 
 ### Proved
 
-- **The ringer chooses the key that covers the most notes,** out of every possible shift, and takes
-  the lowest if there's a tie. A repeated note counts each time. That holds for a request's offer,
-  its performance and practice, on the bells that you have as the key is chosen. So a new bell never
-  leaves a tune with fewer notes, and the key always covers at least one.
-- **Every note is shifted equally.** In a request or a practice, the ringer strikes a note exactly
-  when you own its shifted pitch at that moment, and never uses another bell in its place. The timing
-  is only tested.
-- **A replay stays in the key that was rung, and a note that was silent then is silent again.** Any
-  other note is struck, on the same bell, exactly when you own that bell at that moment. That it's
-  given the tab's last request or practice, and keeps its timing, is only tested.
-- **A replay changes nothing in the saved game,** since it can't make a move or write to the
-  browser's storage. When it can begin, what cuts it short and that *Keep ringing* waits for it are
-  only tested.
-- **The speaker is only asked for bells that you own,** which are the bicycle bell and those that
-  are hung. It's asked once for each stroke, unless the page is muted. Strokes come only from a
-  tune, its replay, the winner's peal or picking a bell, and no other file can use Web Audio. What
-  the speaker then sounds, and when, is only tested.
+These proofs cover what the game works out, and not what the page draws. So it's only tested that
+cards, bills and the rack show these answers for the right tune, and that a button orders the job or
+books the invitation that it shows.
+
+**Ringing**
+
+- **The ringer chooses the key that covers the most notes,** on the bells that you have as it's
+  chosen, and takes the lowest if there's a tie. A repeated note counts each time. That holds for
+  offers, requests and practice. So a new bell never leaves a tune with fewer notes, and the key always
+  covers at least one.
+- **Every note is shifted equally.** In a request or a practice, a note is struck exactly when you own
+  its shifted pitch at that moment. No other bell stands in for it.
+- **A replay stays in the key that was rung, and a note that was silent then is silent again.** Each
+  other note that it comes to is struck exactly when you still own its bell. It's only tested that it
+  replays the tab's last tune, and goes on to the last note.
+- **A replay changes nothing in the saved game.**
+- **The speaker is only asked for bells that you own,** once for each stroke, unless the page is
+  muted. Strokes come only from a tune, its replay, the winner's peal or picking a bell.
+
+**Bronze and buildings**
+
 - **Bronze is counted in whole pounds,** and every pound that you've bought is in a bell, spare, or
   lost in the furnace.
-- **Recasting or melting loses exactly what its quote says,** which is a tenth of the old bell for
-  recasting and a fifth for melting, rounded up. You pay 4 coins a pound, and only for the new bronze
-  that a job needs. A quote that's out of date is refused, and a refused job changes nothing. That
-  the quote that's drawn is the one that reaches these rules is only tested.
-- **The fees that are forecast for a job are just what those tunes pay on market day,** before it
-  and once it's done. The forecast counts every tune that would pay less, and names the one that
-  loses most. That the bill draws this, for the tune book's tunes and its own job, is only tested.
+- **Recasting or melting loses exactly what its bill says:** a tenth of the old bell for recasting and
+  a fifth for melting, rounded up. You pay 4 coins a pound, and only for the new bronze that you need.
+- A job or a building goes through if it's possible and you can pay, unless the bill's bronze or price
+  is out of date. One that's refused changes nothing.
+- A job changes only its own bells, your bronze, your coins and the streets that its bell reaches.
+  Building changes only your building and your coins.
+- You never have more bells than hooks, or a bell too deep for your building. The buildings come in
+  order, and the last can hold every bell. The bicycle bell needs no hook and can't be melted.
+- **A bill's forecast is just what those tunes pay on market day,** before the job and after it. It
+  counts every tune that would pay less, and names the one that loses most.
 - ***Cheapest fix* names new bells that complete the tune, and a building that holds them** beside
-  the present ones. No other bells and building would cost less, or the same in a lower key. That
-  its cost is what building and casting them really charges, with no spare bronze, is only tested.
-- A job or a building goes through if it's possible and you can pay. A job changes only its own
-  bells, your bronze, your coins and the streets that its bell reaches. Building changes only your
-  building and your coins. The buildings come in order, and the last can hold every bell.
-- You never have more bells than hooks, or a bell too deep for your building. The bicycle bell needs
-  no hook and can't be melted.
-- There are always three requests. A performance is paid only if it's one of them, with that
-  person's tune, in the town and on the day that it began. Paying it ends that day.
-- The fee is what the streets in earshot give for each note that rang, times the occasion's rate.
-  With any purse and pledge, that's just what was offered, unless your bells have changed since.
-- **A pledge is taken once.** Booking goes through exactly when it's for the invitation that stands,
-  in that town, and you can pay. It changes only your coins and that invitation. That the invitation
-  that's drawn is the one that reaches these rules is only tested.
-- **The pledge comes back, with the purse and bunting, exactly when the booked wedding is rung whole
-  on its day.** Any other performance pays just its fee. The booking ends with that day, bunting
-  stays, and no job, building or ordinary request changes a standing wedding's terms.
-- **Hanging the bells that are worked out for a wedding makes its tune whole,** and the present
-  building would hold them if it were empty. The tune uses every one. No other key that fits lacks
-  less bronze, or as little and is lower. That the rack marks them, the card names those that are
-  lacking and a bill counts the notes is only tested.
-- Each new day with no wedding standing brings an invitation for three days later, if a lamp is lit
-  and anyone in the tune book qualifies. It's from the one with the most gaps, or the first by title.
-  Who qualifies is only tested.
-- The requests are dealt as usual on every day but a booked wedding's, when the wedding is first.
-  That the other two are then other people's, and that a player who never books gets just what they
-  did before there were grand weddings, is only tested.
-- On that day, the ringer's choice is the wedding if it would be whole, and otherwise nothing. That
-  *Keep ringing* then switches itself off, and never books, is only tested.
-- A lamp is lit by a paid performance with no gaps, and by nothing else. No move puts one out or
-  loses a street, and the game is won exactly when all 36 are lit.
-- An offer promises a lamp exactly when its notes would light one. That a ringing request's card is
-  given the notes of that performance is only tested.
-- *New town* erases the game only after you've said yes, and the code that sets an unreadable save
-  aside can only be reached by that question's yes. The only other code that can write to the
-  browser's storage is for the first save, a job, a building, a booking, a fee and muting. That each
-  of those saves what it should, and that they and *New town* leave an unreadable save alone, is only
-  tested.
+  the present ones. No other fix has a lower price, or the same price in a lower key. It's only tested
+  that this price is what you're really charged, with no spare bronze.
 
-The claims in app.stet and state/ rest on Stet's experimental model of a page, and are about the
-game as this tab last heard of it. Most claims say nothing of a call that panics, as one would on a
-sum too large for 64 bits, which only a save edited by hand could reach.
+**Fees and lamps**
+
+- There are always three requests. You're paid only for one of them, rung with that person's tune, in
+  the town and on the day that it began. Being paid ends that day.
+- The fee is what the streets in earshot give for each note that rang, times the occasion's rate. You
+  get just what was offered, with any purse and pledge, unless your bells have changed since.
+- A lamp is lit by a paid performance with no gaps, and by nothing else. An offer promises a lamp
+  exactly when its notes would light one.
+- No move puts out a lamp or loses a street. The game is won exactly when all 36 are lit.
+
+**Grand weddings**
+
+- Once a lamp is lit, each new day with no wedding standing brings an invitation for three days later,
+  if anyone in the tune book qualifies. It's from the one with the most gaps, or the first by title.
+  Working out who qualifies, and counting their gaps, is only tested.
+- **A pledge is taken once.** You can book exactly when that invitation still stands, in that town, and
+  you can pay. Booking changes only your coins and that invitation.
+- **The pledge comes back, with the purse and bunting, exactly when the booked wedding is rung whole
+  on its day.** Any other performance pays just its fee. The booking ends with that day, and bunting
+  stays. Until then, no job, building or request changes the wedding's terms.
+- **The bells that are chosen for a wedding make its tune whole, if you hang them before it begins.**
+  The tune uses every one, and the present building would hold them if it were empty. No other key
+  that fits lacks less bronze, or as little and is lower.
+- A booked wedding is the first request on its day, and changes no other day's requests. It's only
+  tested that the other two are other people's, and that a player who never books gets the same
+  requests and fees as before there were grand weddings.
+- On that day, the rule for *Keep ringing* picks the wedding if it would be whole, and otherwise
+  nothing. It's only tested that *Keep ringing* follows this rule, switches itself off and never books.
+
+**Saving**
+
+- *New town* erases the game only after you've said yes.
+- The only other code that can write to the browser's storage is for the first save, a job, a
+  building, a booking, a fee, muting and replacing an unreadable save. It's only tested that each
+  saves what it should, and that an unreadable save is left alone until you say yes.
+
+The proofs about sound, replays and saving, and that the page rings in the ringer's key, rest on Stet's
+experimental model of a page. They're about the game as this tab last heard of it. Most proofs leave
+out a move that stops with an error, as one would on a sum too large for 64 bits. Only a save edited
+by hand could reach such a sum.
 
 ### Checked as the page runs
 
@@ -152,6 +160,8 @@ on a house that's unlit or never invited you.
   unclipped, and silent if it's muted, not owned or struck during a simulated phone call. Nobody has
   yet judged it by ear, or tried a real phone.
 - All that the page shows and draws, and that each control makes the move that it names.
+- The timing of every tune and replay. Also when a replay can begin, what cuts it short, and that
+  *Keep ringing* waits for it.
 - Saving, reloading, and two tabs that play at once.
 - That a saved game keeps its tunes. A save holds only its town's seed, so rules/town.tests pins
   every name and note in 102 towns. A new composer would have to keep this one for old saves.
