@@ -1,0 +1,103 @@
+import test_tabs { BoundingBox, BrowserTab, css, open_blank_tab, wait }
+import ../helpers { SilentSpeaker, text_of }
+import ../sound/speaker { Speaker }
+
+with test_tabs, Speaker = SilentSpeaker {}
+
+table Device | width: Int | height: Int {
+  monitor    | 1920       | 950
+  laptop     | 1280       | 800
+  tablet     | 820        | 1180
+}
+
+const build_button = ".rack header button"
+
+// The days on which Cyril's invitation comes, gives way to Dot's, and lapses with none to follow.
+const before_cyril = `"day": 5`
+const cyrils_last_day = `"day": 7, "wedding": { "person": 6, "day": 9, "is_booked": false }`
+const before_dot = cyrils_last_day + `, "inviters": [6]`
+const before_nobody = cyrils_last_day + `, "inviters": [1, 2, 3, 4, 5, 6, 7]`
+
+// Olive's fee of 60 would pay for the timber frame.
+fn open_day(device: Device, day: Str) -> BrowserTab {
+  tab = open_blank_tab()
+  if device == :tablet { tab.add_touch_screen() }
+  tab.resize(device.width, device.height)
+  tab.store(
+    :local,
+    "game",
+    """
+      \{
+        "seed": 1, {day}, "coins": 850, "streets_known": 2, "delighted": [0],
+        "tower": \{ "building": "handcart", "hung": [21, 22], "bought": 29 \},
+        "requests": [
+          \{ "person": 0, "occasion": "market" \},
+          \{ "person": 1, "occasion": "market" \},
+          \{ "person": 2, "occasion": "wedding" \}
+        ]
+      \}
+      """,
+  )
+  tab.visit("/")
+  tab
+}
+
+// Returns as the fee is paid, after 32 ticks of 190 ms.
+fn ring_olives_rhyme(tab: BrowserTab) {
+  day = text_of(tab, ".requests h2")
+  tab.press("1")
+  wait(6070ms)
+  expect text_of(tab, ".requests h2") == day
+  wait(10ms)
+  expect text_of(tab, ".requests h2") != day
+}
+
+// Presses whatever is now at the middle of this box.
+fn press_at(tab: BrowserTab, device: Device, spot: BoundingBox) {
+  (x, y) = (spot.x + spot.width / 2.0, spot.y + spot.height / 2.0)
+  if device == :tablet {
+    tab.finger_down(css("html"), x, y)
+    tab.finger_up()
+  } else {
+    tab.point_at(css("html"), x, y)
+    tab.pointer_down()
+    tab.pointer_up()
+  }
+}
+
+fn standing(tab: BrowserTab) -> Text { text_of(tab, "#coins, .when, #book, .booked, .rack h2") }
+
+const handcart = "Your handcart 2 of 4 hooks used"
+
+test "a click that's meant for Build doesn't book the invitation that has just come" {
+  set_time_limit(120s)
+  device = Device.all[each(0..3)]
+  tab = open_day(device, before_cyril)
+  spot = tab.bounding_box(css(build_button))
+  ring_olives_rhyme(tab)
+
+  // That's 0.05, 0.3 and 0.8 seconds after the fee.
+  for time in [50ms, 250ms, 500ms] {
+    wait(time)
+    press_at(tab, device, spot)
+    expect standing(tab) == "910 | Mill Lane, day 9, in 3 days | Book for 200 coins | {handcart}"
+  }
+
+  wait(700ms)
+  press_at(tab, device, tab.bounding_box("Book for 200 coins"))
+  expect standing(tab) == "710 | Mill Lane, day 9, in 3 days | Booked | {handcart}"
+}
+
+test "a click that's meant for Book doesn't book the next invitation, or build" {
+  set_time_limit(120s)
+  device = Device.all[each(0..3)]
+  (day, card) =
+    each((before_dot, "Mill Lane, day 11, in 3 days | Book for 200 coins | "), (before_nobody, ""))
+
+  tab = open_day(device, day)
+  spot = tab.bounding_box("Book for 200 coins")
+  ring_olives_rhyme(tab)
+  wait(300ms)
+  press_at(tab, device, spot)
+  expect standing(tab) == "910 | {card}{handcart}"
+}
