@@ -1,4 +1,4 @@
-import test_tabs { BoundingBox, BrowserTab, css, open_blank_tab, wait }
+import test_tabs { BoundingBox, BrowserTab, css, open_blank_tab, open_tab, wait }
 import ../helpers { SilentSpeaker, text_of }
 import ../sound/speaker { Speaker }
 
@@ -100,4 +100,49 @@ test "a click that's meant for Book doesn't book the next invitation, or build" 
   wait(300ms)
   press_at(tab, device, spot)
   expect standing(tab) == "910 | {card}{handcart}"
+}
+
+// Each button that spends coins, and what it leaves of 910.
+const purchases: List<(Text, Text)> = [("#book", "710"), (build_button, "10"), ("#order", "870")]
+
+// Cyril's invitation has just come, which on a tablet moves every one of those buttons.
+fn open_as_day_ends(is_rung_here: Bool) -> BrowserTab {
+  tab = open_day(:tablet, before_cyril)
+  tab.click("B5")
+  ring_olives_rhyme(if is_rung_here { tab } else { open_tab("/") })
+  tab
+}
+
+test "whichever tab ends a day, a button that has moved takes only a press begun after a second" {
+  set_time_limit(120s)
+  (button, coins_left) = purchases[each(0..purchases.size)]
+  tab = open_as_day_ends(is_rung_here: each(true, false))
+  save = tab.stored(:local, "game")
+  tab.click(css(button))
+  expect text_of(tab, "#coins") == "910"
+
+  wait(990ms)
+  tab.tap(css(button))
+  tab.hover(css(button))
+  tab.pointer_down()
+  wait(60ms)
+  tab.pointer_up()
+  expect tab.stored(:local, "game") == save
+
+  tab.click(css(button))
+  expect text_of(tab, "#coins") == coins_left
+}
+
+test "the keyboard needn't wait as a day ends, since its focus moves with the button" {
+  set_time_limit(120s)
+  (button, coins_left) = purchases[each(0..purchases.size)]
+  tab = open_as_day_ends(is_rung_here: true)
+  tab.press_in(css(button), each("enter", "space"))
+  expect text_of(tab, "#coins") == coins_left
+}
+
+test "a request can be rung as soon as a day has ended" {
+  tab = open_as_day_ends(is_rung_here: true)
+  tab.click(css(".wedding button"))
+  expect tab.count(css(".playing")) == 1
 }
