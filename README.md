@@ -63,6 +63,13 @@ Press `?` for help and the keys. The game is saved in the browser.
 - **Each tab has its own last tune,** and forgets it on a reload, in a new town, at the winner's peal,
   or when the save can't be read.
 
+## As a day ends
+
+- **For one second, a click or a tap can't book, build or order,** since an invitation that comes or
+  goes moves the page under the pointer. Those buttons are dimmed meanwhile. It's the same whichever
+  tab ended the day, and for a press that begins in that second and ends after it.
+- Ringing a request doesn't wait, and nor does the keyboard, whose focus moves with its button.
+
 ## Its rules
 
 ### Proved
@@ -133,6 +140,11 @@ books the invitation that it shows.
 - On that day, the rule for *Keep ringing* picks the wedding if it would be whole, and otherwise
   nothing. It's only tested that *Keep ringing* follows this rule, switches itself off and never books.
 
+**Clicks**
+
+- No booking, building or job goes round the check for a click that came too soon after a day's end.
+  That this check lasts one second is only tested.
+
 **Saving**
 
 - *New town* erases the game only after you've said yes.
@@ -140,8 +152,8 @@ books the invitation that it shows.
   building, a booking, a fee, muting and replacing an unreadable save. It's only tested that each
   saves what it should, and that an unreadable save is left alone until you say yes.
 
-The proofs about sound, replays and saving, and that the page rings in the ringer's key, rest on Stet's
-experimental model of a page. They're about the game as this tab last heard of it. Most proofs leave
+The proofs about sound, replays, clicks and saving, and that the page rings in the ringer's key, rest
+on Stet's experimental model of a page. They're about the game as this tab last heard of it. Most proofs leave
 out a move that stops with an error, as one would on a sum too large for 64 bits. Only a save edited
 by hand could reach such a sum.
 

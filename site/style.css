@@ -45,6 +45,9 @@ h2, h3 { font-family: var(--font-heading); letter-spacing: 0; }
 /* On the right, a toast would cover the foundry's button. */
 .toasts { --toasts-inset: auto auto 1rem 1rem; }
 
+/* For a second after a day ends, a button that spends coins takes no clicks. */
+.settling { opacity: 0.5; }
+
 .coins { display: inline-flex; align-items: center; gap: 3px; font-variant-numeric: tabular-nums; }
 
 /* A wedding's card goes between the town and the rack, and the foundry stands beside both. */

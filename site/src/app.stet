@@ -60,6 +60,11 @@ claim never uses Storage.set except [
 
 claim never uses saved.make_move except [saved.order, saved.build, saved.book, saved.settle]
 
+// Nothing is bought by a click that may have been aimed at yesterday's page.
+claim before saved.order(_) { shop.is_aimed returned true }
+claim before saved.build(_) { shop.is_aimed returned true }
+claim before saved.book(_, _) { shop.is_aimed returned true }
+
 var overlay: Overlay? = none
 var listener = shortcuts.Listener()
 
@@ -84,6 +89,7 @@ fn run(shortcut: Shortcut) {
 view Page() {
   <div
     class="game dark"
+    on.pointerdown={shop.begin_press(event)}
     on.keydown={
       if @listener.press(event, commands) is some(shortcut) and not event.repeat { run(shortcut) }
     }

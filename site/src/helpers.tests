@@ -42,7 +42,7 @@ pub fn open_game(
 pub fn open_ottos_invitation() -> BrowserTab {
   tab = open_game(coins: 310, hung: [20, 22], streets_known: 2)
   tab.click("Ring Olive's Rhyme for 90 coins")
-  wait(7s)
+  wait(8s)
   tab
 }
 

@@ -146,3 +146,13 @@ test "a request can be rung as soon as a day has ended" {
   tab.click(css(".wedding button"))
   expect tab.count(css(".playing")) == 1
 }
+
+test "the second passes in a hidden tab too" {
+  tab = open_day(:laptop, before_cyril)
+  tab.hide()
+  ring_olives_rhyme(open_tab("/"))
+  wait(1s)
+  tab.show()
+  tab.click("Book for 200 coins")
+  expect text_of(tab, "#coins") == "710"
+}

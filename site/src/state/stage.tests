@@ -135,7 +135,7 @@ test "winning leaves a booking standing" {
 test "a new town has no invitation, booking or bunting, and nobody there has invited you" {
   tab = open_ottos_day([21, 23])
   tab.press("1")
-  wait(7s)
+  wait(8s)
   if each(true, false) { tab.click(css("#book")) }
   expect tab.count(css(".wedding-card, .bunting")) == 2
   tab.click("New town")

@@ -121,7 +121,13 @@ view Bill(quote: Quote) {
     }
   </div>
   <p class="problem">{@problem else ""}</p>
-  <button id="order" class="primary" disabled={@problem is not none} on.click={shop.order(quote)}>
+  <button
+    id="order"
+    class="primary"
+    class.settling={shop.is_settling}
+    disabled={@problem is not none}
+    on.click={shop.order(quote, event)}
+  >
     "{job_title(quote.job)} "
     if quote.price() > 0 { <Coins count={quote.price()}/> }
   </button>

@@ -35,13 +35,9 @@ view Housing() {
       <button
         class="small"
         class.primary={saved.game.coins >= next.price}
+        class.settling={shop.is_settling}
         disabled={saved.game.coins < next.price}
-        on.click={
-          shop.build(next)
-
-          // The pause keeps a double click from buying the next building too.
-          await sleep(600ms)
-        }
+        on.click={await shop.build(next, event)}
       >
         "Build a {next.title} " <Coins count={next.price}/>
       </button>

@@ -98,7 +98,7 @@ test "a replay stays in its key, though the ringer would now choose another" {
   set_time_limit(120s)
   tab = open_game(coins: 100, hung: [22])
   tab.click("Ring Olive's Rhyme for 60 coins")
-  wait(7s)
+  wait(8s)
   rung = bells_heard()
   order(tab, "A♭5", "Cast A♭5")
   expect hear_again(tab) == rung and rung[..2] == [24, 22]

@@ -57,8 +57,9 @@ view Reply(town_seed: Int, wedding: Wedding) {
       <button
         id="book"
         class="primary"
+        class.settling={shop.is_settling}
         disabled={@shortfall is not none}
-        on.click={shop.book(town_seed, wedding)}
+        on.click={shop.book(town_seed, wedding, event)}
       >
         "Book for " <Coins count={wedding.pledge()}/>
       </button>

@@ -9,7 +9,7 @@ with test_tabs, Speaker = SilentSpeaker {}
 fn open_junos_invitation(coins_on_day_1: Int) -> BrowserTab {
   tab = open_game(coins: coins_on_day_1, hung: [22])
   tab.click("Ring Olive's Rhyme for 60 coins")
-  wait(7s)
+  wait(8s)
   tab
 }
 
