@@ -51,8 +51,9 @@ function connect(chromium) {
   };
 }
 
-// Calls `work` with a function `visit(prepare, act)`. That loads the page afresh, runs the script
-// `prepare` before the page's own and `act` once it's drawn, and returns the value of `act`.
+// Calls `work` with a function `visit(prepare, act, slowdown)`. That loads the page afresh at 1280 by
+// 800, runs the script `prepare` before the page's own and `act` once it's drawn, and returns the
+// value of `act`. The processor is `slowdown` times slower than usual.
 export async function withSite(folder, work) {
   const program = findChromium();
   const server = await serve(folder);
@@ -66,11 +67,14 @@ export async function withSite(folder, work) {
   const exit = once(chromium, "exit");
   const send = connect(chromium);
 
-  async function visit(prepare, act) {
+  async function visit(prepare, act, slowdown = 1) {
     const { browserContextId } = await send("Target.createBrowserContext");
     const { targetId } = await send("Target.createTarget", { url: "about:blank", browserContextId });
     const { sessionId } = await send("Target.attachToTarget", { targetId, flatten: true });
     await send("Page.enable", {}, sessionId);
+    const screen = { width: 1280, height: 800, deviceScaleFactor: 1, mobile: false };
+    await send("Emulation.setDeviceMetricsOverride", screen, sessionId);
+    await send("Emulation.setCPUThrottlingRate", { rate: slowdown }, sessionId);
     await send("Page.addScriptToEvaluateOnNewDocument", { source: prepare }, sessionId);
     await send("Page.navigate", { url: `http://127.0.0.1:${server.address().port}/` }, sessionId);
     const expression = `(async () => {
@@ -80,8 +84,8 @@ export async function withSite(folder, work) {
       }
       return ${act};
     })()`;
-    const { result, exceptionDetails } =
-      await send("Runtime.evaluate", { expression, awaitPromise: true, returnByValue: true }, sessionId);
+    const options = { awaitPromise: true, returnByValue: true, userGesture: true };
+    const { result, exceptionDetails } = await send("Runtime.evaluate", { expression, ...options }, sessionId);
     if (exceptionDetails) throw new Error(exceptionDetails.exception.description);
     await send("Target.disposeBrowserContext", { browserContextId });
     return result.value;
