@@ -1,6 +1,6 @@
 #!/usr/bin/env node
-// Times the built page's tunes by the real clock. The page tests have a simulated one, on which
-// drawing and making a sound take no time.
+// Times the built page's tunes when their strokes are held up. On the page tests' simulated clock,
+// nothing ever is.
 import assert from "node:assert/strict";
 import { readFileSync } from "node:fs";
 import { withSite } from "./support/chromium.mjs";
@@ -14,18 +14,58 @@ const belfry = {
   requests: [0, 1, 2].map((person) => ({ person, occasion: "market" })),
 };
 
+// Olive's lamp is the last.
+const lastDay = { ...belfry, streets_known: 9, delighted: Array.from({ length: 35 }, (_, i) => i + 1) };
+
+const polkaGaps = [2, 1, 1, 1, 1, 2, 2, 1, 1, 4, 2, 1, 1, 1, 1, 2, 2, 1, 1].map((ticks) => ticks * 180);
+
+// It goes down the belfry's ten natural bells three times, with a rest between.
+const pealGaps = Array.from({ length: 29 }, (_, i) => (i % 10 === 9 ? 820 : 220));
+
 const opening = (save) => `localStorage.setItem("game", ${JSON.stringify(JSON.stringify(save))});\n${stopwatch}`;
+
+const sum = (times) => times.reduce((total, time) => total + time);
+const gapsOf = (strokes) => strokes.slice(1).map((time, i) => Math.round(time - strokes[i]));
+
+// The same delays come on every run. The first stroke has none, since it sets the time.
+function drawnDelays(longest) {
+  let seed = longest;
+  return Array.from({ length: 30 }, (_, i) => i && (seed = seed * 48_271 % 2_147_483_647) % longest);
+}
+
+const oneDelay = (position, ms) => Array(30).fill(0).with(position, ms);
 
 // `proper` is the time from the first of these strokes to the last.
 function assertInTime(way, strokes, count, proper, share) {
-  const gaps = strokes.slice(1).map((time, i) => Math.round(time - strokes[i]));
   const taken = Math.round(strokes.at(-1) - strokes[0]);
-  console.log(`  ${way}: ${taken} ms, with gaps of ${gaps.join(" ")}`);
+  console.log(`  ${way}: ${taken} ms, with gaps of ${gapsOf(strokes).join(" ")}`);
   assert.equal(strokes.length, count);
   assert(Math.abs(taken - proper) <= share * proper, `the ${way} took ${taken} ms, and not ${proper}`);
 }
 
 await withSite(process.env.SITE, async (visit) => {
+  // Calls `check` for every kind of tune, with the gaps between its strokes and what they should be.
+  async function withDelays(delays, check) {
+    const prepare = (save) => `${opening(save)}\nholdUpStrokes(${JSON.stringify(delays)})`;
+    const polkas = await visit(prepare(belfry), `timeEachWay("Juno's Polka")`);
+    const peal = await visit(prepare(lastDay), `timePeal("Olive's Rhyme")`);
+    for (const [way, strokes] of Object.entries({ ...polkas, peal })) {
+      const gaps = gapsOf(strokes), proper = way === "peal" ? pealGaps : polkaGaps;
+      assert(gaps.length === proper.length && check(gaps, proper), `the ${way} had gaps of ${gaps.join(" ")}`);
+    }
+  }
+
+  console.log("when every stroke is a little late, each is late by its own delay alone");
+  const delays = drawnDelays(60);
+  await withDelays(delays, (gaps, proper) => gaps.every((gap, i) => gap === proper[i] + delays[i + 1] - delays[i]));
+
+  console.log("after one late stroke, the time is made up, and no note is cut by more than a third");
+  await withDelays(oneDelay(3, 450), (gaps, proper) =>
+    sum(gaps) === sum(proper) && gaps.every((gap, i) => gap >= proper[i] * 2 / 3));
+
+  console.log("after a long stall, every other note has its proper length");
+  await withDelays(oneDelay(7, 550), (gaps, proper) => gaps.every((gap, i) => gap === proper[i] + (i === 6 ? 550 : 0)));
+
   console.log("on a processor that's four times slower, Juno's Polka is within a tenth of its time");
   const polkas = await visit(opening(belfry), `timeEachWay("Juno's Polka")`, 4);
   for (const [way, strokes] of Object.entries(polkas)) assertInTime(way, strokes, 20, 5040, 0.1);

@@ -1,8 +1,9 @@
 // Runs in the page, before the page's own script, and notes when each stroke's sound is started.
-let strokes = [], afterStroke = () => {};
+let strokes = [], beforeStroke = () => {}, afterStroke = () => {};
 
 const start = AudioBufferSourceNode.prototype.start;
 AudioBufferSourceNode.prototype.start = function (...times) {
+  beforeStroke();
   start.apply(this, times);
   strokes.push(performance.now());
   afterStroke(strokes.length);
@@ -41,4 +42,34 @@ async function timeWithStall(title, strokeBefore, ms) {
   afterStroke = (count) => count === strokeBefore && setTimeout(stall);
   const request = await time(`[aria-label^="Ring ${title}"]`);
   return { request, outcome: document.querySelector(".outcome").textContent };
+}
+
+// Rings the request that wins the game, and returns the times of the peal that follows.
+async function timePeal(title) {
+  await press(`[aria-label^="Ring ${title}"]`);
+  while (!document.querySelector(".burst")) await pause(100);
+  strokes = [];
+  await pause(15_000);
+  return strokes;
+}
+
+// Swaps in a clock that skips from timer to timer, so that the machine's own speed doesn't matter.
+// Each stroke is then held up for the next of these times.
+function holdUpStrokes(delays) {
+  let now = 0, lastId = 0;
+  const timers = new Map(), soon = setTimeout.bind(window);
+  performance.now = () => now;
+  window.setTimeout = (wake, ms = 0) => (timers.set(++lastId, { wake, due: now + ms }), lastId);
+  window.clearTimeout = (id) => timers.delete(id);
+  beforeStroke = () => now += delays[strokes.length];
+  Object.defineProperty(AudioContext.prototype, "state", { value: "running" });
+
+  (function runNextTimer() {
+    soon(runNextTimer);
+    if (timers.size === 0 || !document.querySelector("main")) return;
+    const [id, { wake, due }] = [...timers].reduce((a, b) => (b[1].due < a[1].due ? b : a));
+    timers.delete(id);
+    now = Math.max(now, due);
+    wake();
+  })();
 }
