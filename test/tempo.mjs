@@ -25,7 +25,7 @@ const pealGaps = Array.from({ length: 29 }, (_, i) => (i % 10 === 9 ? 820 : 220)
 const opening = (save) => `localStorage.setItem("game", ${JSON.stringify(JSON.stringify(save))});\n${stopwatch}`;
 
 const sum = (times) => times.reduce((total, time) => total + time);
-const gapsOf = (strokes) => strokes.slice(1).map((time, i) => Math.round(time - strokes[i]));
+const gapsOf = (strokes) => strokes.slice(1).map((time, i) => time - strokes[i]);
 
 // The same delays come on every run. The first stroke has none, since it sets the time.
 function drawnDelays(longest) {
@@ -38,7 +38,7 @@ const oneDelay = (position, ms) => Array(30).fill(0).with(position, ms);
 // `proper` is the time from the first of these strokes to the last.
 function assertInTime(way, strokes, count, proper, share) {
   const taken = Math.round(strokes.at(-1) - strokes[0]);
-  console.log(`  ${way}: ${taken} ms, with gaps of ${gapsOf(strokes).join(" ")}`);
+  console.log(`  ${way}: ${taken} ms, with gaps of ${gapsOf(strokes).map(Math.round).join(" ")}`);
   assert.equal(strokes.length, count);
   assert(Math.abs(taken - proper) <= share * proper, `the ${way} took ${taken} ms, and not ${proper}`);
 }
@@ -61,7 +61,7 @@ await withSite(process.env.SITE, async (visit) => {
 
   console.log("after one late stroke, the time is made up, and no note is cut by more than a third");
   await withDelays(oneDelay(3, 450), (gaps, proper) =>
-    sum(gaps) === sum(proper) && gaps.every((gap, i) => gap >= proper[i] * 2 / 3));
+    Math.round(sum(gaps)) === sum(proper) && gaps.every((gap, i) => gap >= proper[i] * 2 / 3));
 
   console.log("after a long stall, every other note has its proper length");
   await withDelays(oneDelay(7, 550), (gaps, proper) => gaps.every((gap, i) => gap === proper[i] + (i === 6 ? 550 : 0)));

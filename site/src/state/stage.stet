@@ -1,5 +1,6 @@
 // The tune that's being rung, or that was rung last.
 import widgets/toasts
+import ../rules/beat { Beat }
 import ../rules/game { Performance }
 import ../rules/offers { offer_for, ringers_choice }
 import ../rules/pitch { Bells, is_natural }
@@ -8,6 +9,7 @@ import ../rules/requests { Request }
 import ../rules/ringer { Ringing, rehearse }
 import ../rules/town { Person, PersonId }
 import ../rules/wedding { Wedding }
+import ./metronome
 import ./ropes
 import ./saved
 
@@ -87,10 +89,11 @@ fn ring_through(person: Person, take ringing: Ringing, is_paid: Bool) -> Ringing
   claim never uses Ringing.ring_next except [strike]
   claim result.is_over() and result.notes == ringing.notes and result.shift == ringing.shift
 
+  var beat = Beat()
   for note in person.tune.notes {
     strike(edit ringing, is_paid)
     @recital = Recital { person, ringing }
-    await sleep(person.tune.dance.tick * note.ticks)
+    await metronome.hold(edit beat, person.tune.dance.tick * note.ticks)
   }
 
   ringing
@@ -165,11 +168,11 @@ pub action replay() {
 
   last = @recital else return
   person = last.person
-  var again = Replay(last.replayable() else return)
+  var again = Replay(last.replayable() else return), beat = Beat()
   for note in person.tune.notes {
     strike_again(edit again)
     @recital = Recital { person, ringing: again.so_far, outcome: :replaying(again) }
-    await sleep(person.tune.dance.tick * note.ticks)
+    await metronome.hold(edit beat, person.tune.dance.tick * note.ticks)
   }
 
   @recital = Recital { person, ringing: again.so_far, outcome: :replayed(again.original) }
@@ -181,11 +184,12 @@ action celebrate() {
 
   @is_automatic = false
   @recital = none
+  var beat = Beat()
   for _ in 0..3 {
-    await sleep(600ms)
+    await metronome.hold(edit beat, 600ms)
     for bell in saved.bells.filter(it => is_natural(it)).reversed() {
       ropes.pull(bell)
-      await sleep(220ms)
+      await metronome.hold(edit beat, 220ms)
     }
   }
 }
