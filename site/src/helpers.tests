@@ -97,6 +97,7 @@ pub data SilentSpeaker {}
 
 pub SilentSpeaker is Speaker {
   fn play(self, _bell: Pitch) {}
+  fn prepare(self, _bell: Pitch) {}
 }
 
 pub fn bells_heard() -> List<Int> { Speaker.play.calls.map(call => call.args.bell) }

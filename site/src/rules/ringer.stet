@@ -66,6 +66,11 @@ pub fn Ringing.from_the_top(self) -> Ringing { Ringing { notes: @notes, shift: @
 
 pub fn Ringing.is_over(self) -> Bool { @strokes.size == @notes.size }
 
+// This is none if the tune is over, or its next note is off the end of the bells.
+pub fn Ringing.next_pitch(self) -> Pitch? {
+  Pitch.of((try @notes.get(@strokes.size)).pitch + @shift)
+}
+
 // The bells are passed for each note, since one may be cast or melted in the middle of a tune.
 pub fn Ringing.ring_next(edit self, bells: Bells) -> Stroke {
   require not @is_over()

@@ -6,12 +6,15 @@ import ./timbre
 
 pub port Speaker {
   play(bell: Pitch)
+  // Makes no sound, but does the slow part of playing this bell ahead of time.
+  prepare(bell: Pitch)
 }
 
 pub data BrowserSpeaker {}
 
 pub BrowserSpeaker is Speaker {
   fn play(self, bell: Pitch) { play_stroke(bell) }
+  fn prepare(self, bell: Pitch) { _ = output_for(bell) }
 }
 
 data Output { context: AudioContext, input: GainNode }
@@ -20,13 +23,19 @@ data Output { context: AudioContext, input: GainNode }
 var output: Output? = none
 var strokes = Map<Int, AudioBuffer>()
 
-fn play_stroke(bell: Pitch) {
+// A bell's sound is worked out when it's first needed. This is none if the browser has no sound.
+fn output_for(bell: Pitch) -> Output? {
   if @output is none and window.supports("AudioContext") { @output = open_output() }
-  Output { context, input } = @output else return
+  context = (try @output).context
   if not @strokes.has(bell) {
     @strokes[bell] = buffer_of(context, [timbre.stroke(bell, context.sample_rate)])
   }
 
+  @output
+}
+
+fn play_stroke(bell: Pitch) {
+  Output { context, input } = output_for(bell) else return
   source = AudioBufferSourceNode(context, buffer: @strokes.get(bell))
   source.connect(input)
   start_when_audible(context, source)

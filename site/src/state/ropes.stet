@@ -18,6 +18,10 @@ const pulls_kept = 14
 
 pub fn latest_pull(bell: Pitch) -> Int? { @pulls.last_where(it => it.bell == bell)?.number }
 
+pub fn prepare(bell: Pitch) {
+  if saved.owns(bell) and not @is_muted { Speaker.prepare(bell) }
+}
+
 pub fn pull(bell: Pitch, is_paid: Bool = false) {
   claim before Speaker.play(sounded) { last saved.owns(sounded) returned true }
   claim before Speaker.play(sounded) {

@@ -99,6 +99,15 @@ fn ring_through(person: Person, take ringing: Ringing, is_paid: Bool) -> Ringing
   ringing
 }
 
+live next_pitch = @recital?.ringing.next_pitch()
+
+// A bell's first stroke would be late, if its sound weren't worked out during the note before.
+task prepare_next_bell {
+  restart on @next_pitch
+
+  if @next_pitch is some(pitch) { ropes.prepare(pitch) }
+}
+
 fn news_of(grand: Wedding, is_won: Bool) -> Text {
   name = saved.people[grand.person].name
   if not is_won {
