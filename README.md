@@ -6,7 +6,7 @@ quarter of an hour. The page composes the tunes and synthesizes the bells.
 
     stet run --watch     # serves it at http://127.0.0.1:8080, and needs Node 22.15 or later
     stet test            # runs the tests, some of them in Chromium
-    stet test --scripts  # also listens to the built page
+    stet test --scripts  # also listens to the built page, and times it
     stet prove           # proves the claims
     stet release         # writes the site to site/dist
 
@@ -63,6 +63,14 @@ Press `?` for help and the keys. The game is saved in the browser.
 - **Each tab has its own last tune,** and forgets it on a reload, in a new town, at the winner's peal,
   or when the save can't be read.
 
+## Keeping time
+
+- **A late note doesn't make the rest late.** The notes after it make up the time, and none is cut by
+  more than a third. That goes for requests, practice, replays and the winner's peal.
+- **A tune that falls over half a second behind** goes on in tempo from where it was, and skips nothing.
+- **The sound comes before the picture.** If two notes running are over 20 ms late, the bells, coins
+  and notes are drawn without animation for the next five minutes.
+
 ## As a day ends
 
 - **For one second, a click or a tap can't book, build or order,** since an invitation that comes or
@@ -90,8 +98,10 @@ books the invitation that it shows.
   other note that it comes to is struck exactly when you still own its bell. It's only tested that it
   replays the tab's last tune, and goes on to the last note.
 - **A replay changes nothing in the saved game.**
-- **The speaker is only asked for bells that you own,** once for each stroke, unless the page is
+- **The speaker is only asked to sound bells that you own,** once for each stroke, unless the page is
   muted. Strokes come only from a tune, its replay, the winner's peal or picking a bell.
+- **The wait after a note makes up for its lateness,** by at most a third of its length, or is its
+  full length after a long stall. It's only tested that every tune waits for just that long.
 
 **Bronze and buildings**
 
@@ -172,8 +182,9 @@ on a house that's unlit or never invited you.
   unclipped, and silent if it's muted, not owned or struck during a simulated phone call. Nobody has
   yet judged it by ear, or tried a real phone.
 - All that the page shows and draws, and that each control makes the move that it names.
-- The timing of every tune and replay. Also when a replay can begin, what cuts it short, and that
-  *Keep ringing* waits for it.
+- The timing of every tune and replay. test/tempo.mjs holds up the built page's strokes, stalls it
+  and slows its processor. Also when a replay can begin, what cuts it short, and that *Keep ringing*
+  waits for it.
 - Saving, reloading, and two tabs that play at once.
 - That a saved game keeps its tunes. A save holds only its town's seed, so rules/town.tests pins
   every name and note in 102 towns. A new composer would have to keep this one for old saves.
@@ -219,6 +230,13 @@ on a house that's unlit or never invited you.
 
 ## Limits
 
+- **On a slow device, the first few notes can stumble.** With Chromium's processor slowed four times,
+  Juno's Polka took 5.04 to 5.05 seconds for its proper 5.04, as a request, a practice or a replay. A
+  reel of 42 notes on a full tower took its proper 8.40. Until the animation stopped, about three
+  notes in, a note was up to 150 ms late. After that they were within about 10 ms, though a tune's
+  second note can be later. Slowed twelve times, the polka still took 5.05. That Chromium had no GPU,
+  and no real phone has been timed.
+- A browser may slow the timers of a hidden tab that's muted, and then its tunes drag.
 - A browser that's killed may lose the last minute of play.
 - A tab that's still running the page from before grand weddings drops them, and their bunting, when
   it saves. Reload any such tab.
@@ -227,12 +245,12 @@ on a house that's unlit or never invited you.
 
 ## The code
 
-The page is all in site/src, and the script that listens to it is in test/.
+The page is all in site/src, and the scripts that listen to it and time it are in test/.
 
 | Folder | What it has |
 |-|-|
 | rules/ | The game as plain functions, with their claims. Start at ringer.stet and tower.stet |
-| state/ | The saved game, the tune that's playing, and the ropes that sound the bells |
+| state/ | The saved game, the tune that's playing, its metronome, and the ropes that sound the bells |
 | sound/ | The synthesizer and the speaker |
 | views/ | The controls |
 | scene/ | The picture of the town |

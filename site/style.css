@@ -45,19 +45,28 @@ h2, h3 { font-family: var(--font-heading); letter-spacing: 0; }
 /* On the right, a toast would cover the foundry's button. */
 .toasts { --toasts-inset: auto auto 1rem 1rem; }
 
+/* On a device that can't keep time and animate too, these go straight to how they end. Naming
+   them is much quicker than restyling every shape, in the middle of a tune. */
+.still :is(.struck, .bronze, .tin, .ripple, .tugging, .building, .coin, .dancer, .sails, .glow, .burst, .heard) {
+  animation-duration: 0s !important;
+}
+
+.still :is(.wall, .roof, .window, .stone, .door) { transition: none !important; }
+
 /* For a second after a day ends, a button that spends coins takes no clicks. */
 .settling { opacity: 0.5; }
 
 .coins { display: inline-flex; align-items: center; gap: 3px; font-variant-numeric: tabular-nums; }
 
-/* A wedding's card goes between the town and the rack, and the foundry stands beside both. */
+/* A wedding's card goes between the town and the rack, and the foundry stands beside both. With
+   :has() in place of this class, the browser would restyle the whole page at every stroke. */
 @media (width >= 960px) {
-  main:has(.wedding-card) .foundry { grid-area: 2 / 2 / span 2; }
+  .with-wedding .foundry { grid-area: 2 / 2 / span 2; }
 }
 
 /* In a short window, the town and the rack make room for it. */
 @media (width >= 960px) and (height < 920px) {
-  .game:has(.wedding-card) {
+  .game.with-wedding {
     --scene-height: max(364px, 43cqw);
     --rack-padding: 8px;
     --key-padding: 2px;

@@ -66,6 +66,13 @@ await withSite(process.env.SITE, async (visit) => {
   console.log("after a long stall, every other note has its proper length");
   await withDelays(oneDelay(7, 550), (gaps, proper) => gaps.every((gap, i) => gap === proper[i] + (i === 6 ? 550 : 0)));
 
+  console.log("the picture is stilled when notes keep coming late, and for five minutes afterward");
+  const animated = await visit(
+    `${opening(belfry)}\nholdUpStrokes(Array(200).fill(0))`,
+    "[await isAnimated(15), await isAnimated(25), await isAnimated(0), await pause(300_000).then(() => isAnimated(0))]",
+  );
+  assert.deepEqual(animated, [true, false, false, true]);
+
   console.log("on a processor that's four times slower, Juno's Polka is within a tenth of its time");
   const polkas = await visit(opening(belfry), `timeEachWay("Juno's Polka")`, 4);
   for (const [way, strokes] of Object.entries(polkas)) assertInTime(way, strokes, 20, 5040, 0.1);

@@ -7,6 +7,7 @@ import widgets/tooltips
 import ./rules/game { Game }
 import ./scene/scene { Scene }
 import ./sound/speaker { BrowserSpeaker, Speaker }
+import ./state/metronome
 import ./state/ropes
 import ./state/saved
 import ./state/shop
@@ -89,6 +90,8 @@ fn run(shortcut: Shortcut) {
 view Page() {
   <div
     class="game dark"
+    class.with-wedding={saved.wedding is not none}
+    class.still={metronome.still_picture.running}
     on.pointerdown={shop.begin_press(event)}
     on.keydown={
       if @listener.press(event, commands) is some(shortcut) and not event.repeat { run(shortcut) }

@@ -53,8 +53,19 @@ async function timePeal(title) {
   return strokes;
 }
 
+// Rings a request with timers that are this late, and says whether the picture is moving partway in.
+async function isAnimated(delay) {
+  timerDelay = delay;
+  await press(".request button");
+  await pause(1500);
+  const isMoving = document.getAnimations().some((it) => it.effect.target.closest("svg"));
+  while (!document.querySelector(".sky-score button")) await pause(500);
+  return isMoving;
+}
+
 // Swaps in a clock that skips from timer to timer, so that the machine's own speed doesn't matter.
-// Each stroke is then held up for the next of these times.
+// Each stroke is then held up for the next of these times, and each timer for `timerDelay`.
+let timerDelay = 0;
 function holdUpStrokes(delays) {
   let now = 0, lastId = 0;
   const timers = new Map(), soon = setTimeout.bind(window);
@@ -69,7 +80,7 @@ function holdUpStrokes(delays) {
     if (timers.size === 0 || !document.querySelector("main")) return;
     const [id, { wake, due }] = [...timers].reduce((a, b) => (b[1].due < a[1].due ? b : a));
     timers.delete(id);
-    now = Math.max(now, due);
+    now = Math.max(now, due + timerDelay);
     wake();
   })();
 }
