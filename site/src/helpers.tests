@@ -48,11 +48,13 @@ pub fn open_ottos_invitation() -> BrowserTab {
 
 // Day 5, on which Otto's wedding is booked, and Olive and Juno ask for market day. There are 200
 // coins.
-pub fn open_ottos_day(hung: List<BronzePitch>, delighted: List<Int> = [0]) -> BrowserTab {
+pub fn open_ottos_day(hung: List<BronzePitch>, delighted: List<Int> = [0], building: Building = :bicycle) -> BrowserTab {
   open_save("""
     \{
       "seed": 1, "day": 5, "coins": 200, "streets_known": 2, "delighted": {json.encode(delighted)},
-      "tower": \{ "hung": {json.encode(hung)}, "bought": {hung.sum(weight)} \},
+      "tower": \{
+        "building": "{building.name}", "hung": {json.encode(hung)}, "bought": {hung.sum(weight)}
+      \},
       "wedding": \{ "person": 4, "day": 5, "is_booked": true \}, "inviters": [4],
       "requests": [
         \{ "person": 4, "occasion": "wedding" \},

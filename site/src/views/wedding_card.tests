@@ -1,6 +1,7 @@
 import test_tabs { BrowserTab, css, open_tab, wait }
 import ../helpers {
-  SilentSpeaker, open_game, open_ottos_invitation, open_save, score_in, text_of, wait_for_day,
+  SilentSpeaker, open_game, open_ottos_day, open_ottos_invitation, open_save, score_in, text_of,
+  wait_for_day,
 }
 import ../sound/speaker { Speaker }
 
@@ -139,4 +140,53 @@ test "an invitation can be booked while its last day's tune is being rung" {
   tab.click("Book for 100 coins")
   wait(10s)
   expect text_of(tab, ".when, .booked") == "Tinker's Yard, day 5, in 1 day | Booked"
+}
+
+const has_every_bell = "You have every bell for it"
+const cant_be_whole = "It can't be whole now"
+
+// The card's advice, and then the bells that the rack marks.
+fn advice(tab: BrowserTab) -> Text { text_of(tab, ".lacks, .marked b") }
+
+fn wait_for_note(tab: BrowserTab, number: Int) {
+  while tab.count(css(".sky-score .heard")) < number { wait(190ms) }
+}
+
+fn cast(tab: BrowserTab, bell: Str) {
+  tab.click(bell)
+  tab.click(css("#order"))
+}
+
+// It's rung up 3 semitones, on B♭5, A5 and the missing G5. Up 5, it would lack only the lighter B5.
+fn begin_ottos_wedding() -> BrowserTab {
+  tab = open_ottos_day([21, 22], building: :handcart)
+  expect advice(tab) == "Lacks B5 | A5 | B5"
+  tab.press("1")
+  expect advice(tab) == "Lacks G5 | G5 | A5 | B♭5"
+  tab
+}
+
+test "a ringing wedding's card names the bell that its own key lacks, which wins the purse" {
+  tab = begin_ottos_wedding()
+  wait_for_note(tab, 2)
+  cast(tab, "G5")
+  expect advice(tab) == "{has_every_bell} | G5 | A5 | B♭5"
+  wait(7s)
+  expect tab.has_text(css(".outcome"), "16 of 16 notes rang, for 925 coins.")
+  expect text_of(tab, "#coins") == "1,025"
+}
+
+test "once a wedding has missed a note, its card says so and no bell is marked, whatever is cast" {
+  tab = begin_ottos_wedding()
+  wait_for_note(tab, 2)
+  cast(tab, "B5")
+  expect advice(tab) == "Lacks G5 | G5 | A5 | B♭5"
+  wait_for_note(tab, 3)
+  expect advice(tab) == cant_be_whole
+  wait_for_note(tab, 10)
+  cast(tab, "G5")
+  expect advice(tab) == cant_be_whole
+  wait(7s)
+  expect text_of(tab, ".outcome, .news")
+    == "15 of 16 notes rang, for 23 coins. | Your pledge of 200 for Otto's grand wedding is lost."
 }
