@@ -1,8 +1,10 @@
+import json
 import test_tabs { BrowserTab, css, open_tab, wait }
 import ../helpers {
   SilentSpeaker, open_game, open_ottos_day, open_ottos_invitation, open_save, score_in, text_of,
   wait_for_day,
 }
+import ../rules/pitch { BronzePitch, weight }
 import ../sound/speaker { Speaker }
 
 with test_tabs, Speaker = SilentSpeaker {}
@@ -189,4 +191,52 @@ test "once a wedding has missed a note, its card says so and no bell is marked, 
   wait(7s)
   expect text_of(tab, ".outcome, .news")
     == "15 of 16 notes rang, for 23 coins. | Your pledge of 200 for Otto's grand wedding is lost."
+}
+
+// The save on this person's booked day, in a tower that can hang any bell.
+fn wedding_day(person: Int, hung: [BronzePitch]) -> Text {
+  """
+    \{
+      "seed": 1, "day": 5, "streets_known": 2, "delighted": [0], "inviters": [{person}],
+      "tower": \{ "building": "tower", "hung": {json.encode(hung.list())}, "bought": {hung.sum(weight)} \},
+      "wedding": \{ "person": {person}, "day": 5, "is_booked": true \},
+      "requests": [
+        \{ "person": {person}, "occasion": "wedding" \},
+        \{ "person": 0, "occasion": "market" \},
+        \{ "person": 1, "occasion": "market" \}
+      ]
+    \}
+    """
+}
+
+test "however the bells change in mid-wedding, those that its card names win it, or else none would" {
+  set_time_limit(120s)
+  (person, at_first, later): (Int, List<BronzePitch>, List<BronzePitch>) = each(
+    (4, [21, 22], [21, 22]),
+    (4, [21, 22], [21, 22, 23]),
+    (4, [21, 23], [21]),
+    (4, [21, 23], []),
+    (4, [21, 23], [19, 21, 22]),
+    // Mabel's first note is on the bicycle bell, and her second would be above it.
+    (2, [], [21]),
+  )
+
+  tab = open_save(wedding_day(person, at_first))
+  tab.press("1")
+  wait_for_note(tab, each(1, 3, 15))
+  tab.store(:local, "game", wedding_day(person, later))
+  (said, marked) = (text_of(tab, ".lacks"), tab.texts(css(".marked b")))
+  every_bell: List<BronzePitch> = List.filled_by(24, bell => bell)
+  named = every_bell.filter(bell => said.words().list().has(note_name(bell)))
+  expect (said == has_every_bell) == (tab.count(css(".wedding-card .silent")) == 0)
+  expect named.all(bell => not later.has(bell) and marked.has(note_name(bell)))
+  expect marked.is_empty() == (said == cant_be_whole)
+
+  tab.store(
+    :local,
+    "game",
+    wedding_day(person, if said == cant_be_whole { every_bell } else { later + named }),
+  )
+  wait(8s)
+  expect tab.has_text(css(".news"), if said == cant_be_whole { "is lost" } else { "You win" })
 }
