@@ -44,6 +44,10 @@ Press `?` for help and the keys. The game is saved in the browser.
   market day. It earns the ordinary wedding fee. If every note rings, you also get the purse and your
   pledge back, and the house wears bunting for good. If a note is missed, or you're paid for another
   request, the pledge is lost. Either way the booking ends.
+- **While it's ringing,** its card and every bill go by that performance, in the tab that's ringing
+  it. The card names the bells that the notes still to come lack in its key, and the rack marks that
+  key's bronze bells. Once a note has been missed, or if the key needs a bell that doesn't exist, the
+  card says that it can't be whole now, and no bell is marked.
 - ***Keep ringing*** never books. On the day it takes the grand wedding if that would be whole, and
   otherwise switches itself off and says why.
 - **Winning** takes only the 36 lamps, and leaves a booking standing.
@@ -144,6 +148,10 @@ books the invitation that it shows.
 - **The bells that are chosen for a wedding make its tune whole, if you hang them before it begins.**
   The tune uses every one, and the present building would hold them if it were empty. No other key
   that fits lacks less bronze, or as little and is lower.
+- **Once it has begun, no bell is lacking exactly when that performance will be whole** on the present
+  bells. Those that are named are just the ones that its remaining notes lack, and those that are
+  marked are just its key's bronze bells. It's called past saving exactly when a note has been missed,
+  or its key needs a bell that doesn't exist.
 - A booked wedding is the first request on its day, and changes no other day's requests. It's only
   tested that the other two are other people's, and that a player who never books gets the same
   requests and fees as before there were grand weddings.
@@ -221,8 +229,7 @@ on a house that's unlit or never invited you.
   be read again, the question goes and the tab shows that game. If the browser is too full to set the
   text aside, it stays where it is, and the new town is played unsaved.
 - A grand wedding's other two requests are from the first two others who'd have asked that day.
-- While a grand wedding is ringing, its card and every bill go by that performance, in its key and
-  with the notes that have gone by.
+- A ringing wedding's card names a bell even if it's too deep for your building, or has no hook.
 - The marked bells follow your present bells and building, so a job or a building can move them.
 - A request that went unpaid because another tab rang that day first can be heard again too.
 - What was won or lost is said in the sky and in a notice, in the tab that rang it. The winner's

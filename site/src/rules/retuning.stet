@@ -3,7 +3,7 @@ import ./building { Building }
 import ./fees { is_whole }
 import ./fix { missing_bells, part_is_lighter }
 import ./pitch { BronzePitch, bicycle_bell, weight }
-import ./ringer { Shift, covered, rehearse }
+import ./ringer { Ringing, Shift, covered, rehearse }
 import ./tower { Tower }
 import ./tune { Note }
 
@@ -120,4 +120,39 @@ pub fn makes_whole(notes: [Note], tower: Tower, retuned: Tower) -> Bool {
   prove every note in notes { retuned.bells().has(note.pitch + best.shift) }
   prove covered(notes, retuned.bells(), best.shift) == notes.size
   is_whole(rehearse(notes, retuned.bells()).strokes)
+}
+
+// For a tune that has begun: the bronze bells of its key, and those that the notes to come lack.
+pub data Needs { bells: List<BronzePitch>, lacking: List<BronzePitch> }
+
+// This is none if no bells could make the tune whole now.
+pub fn needs_of(so_far: Ringing, tower: Tower) -> Needs? {
+  spec to_come = so_far.notes[so_far.strokes.size..]
+  claim (result is none)
+    == (so_far.strokes.has(none)
+      or any note in so_far.notes { not 0 <= note.pitch + so_far.shift <= bicycle_bell })
+  claim if result is some(needs) {
+    every bell: BronzePitch {
+      needs.bells.has(bell) == any note in so_far.notes { note.pitch + so_far.shift == bell }
+    }
+  }
+
+  claim if result is some(needs) {
+    every bell: BronzePitch {
+      needs.lacking.has(bell)
+        == (not tower.owns(bell) and any note in to_come { note.pitch + so_far.shift == bell })
+    }
+  }
+
+  // Nothing is lacking exactly when this performance will be whole on the present bells.
+  claim (result is some(needs) and needs.lacking.is_empty())
+    == is_whole(so_far.finished_on(tower.bells()).strokes)
+
+  (notes, shift) = (so_far.notes, so_far.shift)
+  if not is_whole(so_far.strokes) { return none }
+  if not notes.all(note => 0 <= note.pitch + shift <= bicycle_bell) { return none }
+  Needs {
+    bells: missing_bells(notes, Tower(), shift),
+    lacking: missing_bells(notes[so_far.strokes.size..], tower, shift),
+  }
 }

@@ -1,6 +1,7 @@
 // The invitation or the booking that stands, with its terms and how its tune would go.
 import icons { Icon }
 import ../rules/pitch { note_name }
+import ../rules/retuning { needs_of }
 import ../rules/wedding { Wedding }
 import ../state/saved
 import ../state/shop
@@ -13,9 +14,14 @@ fn days_left_text(days: Int) -> Text {
 }
 
 fn lacking_text() -> Text {
-  // Only a save that was edited by hand can have such a wedding.
-  retuning = saved.retuning else return "It needs a larger building"
-  names = retuning.lacking(saved.tower).map(bell => note_name(bell))
+  lacking = if stage.wedding_progress() is some(so_far) {
+    needs_of(so_far, saved.tower)?.lacking else return "It can't be whole now"
+  } else {
+    // Only a save that was edited by hand can have such a wedding.
+    saved.retuning?.lacking(saved.tower) else return "It needs a larger building"
+  }
+
+  names = lacking.map(bell => note_name(bell))
   if names.is_empty() { "You have every bell for it" } else { "Lacks {names.join(" ")}" }
 }
 

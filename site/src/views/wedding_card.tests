@@ -240,3 +240,27 @@ test "however the bells change in mid-wedding, those that its card names win it,
   wait(8s)
   expect tab.has_text(css(".news"), if said == cant_be_whole { "is lost" } else { "You win" })
 }
+
+test "a wedding whose key needs a bell that doesn't exist can't be whole, even before a note is missed" {
+  tab = open_save(wedding_day(2, []))
+  expect advice(tab) == "Lacks A5 | A5"
+  tab.press("1")
+  expect score_in(tab, ".sky-score").starts_with("o.") and advice(tab) == cant_be_whole
+}
+
+test "a bell whose last note has rung isn't lacking, though it's still marked" {
+  tab = open_save(wedding_day(4, [21, 23]))
+  tab.press("1")
+  wait_for_note(tab, 14)
+  tab.store(:local, "game", wedding_day(4, []))
+  expect advice(tab) == "Lacks A5 | A5 | B5"
+}
+
+test "a practice of the wedding's tune, or another request, leaves its card as it was" {
+  tab = open_ottos_day([21, 22], building: :handcart)
+  presses: List<Text> =
+    each(["Tune book", "Practice Otto's Rhyme", "Close"], ["Ring Olive's Rhyme for 60 coins"])
+  for button in presses { tab.click(button) }
+  wait_for_note(tab, 3)
+  expect advice(tab) == "Lacks B5 | A5 | B5"
+}
