@@ -1,4 +1,4 @@
-import test_tabs { BrowserTab, css, open_tab, wait }
+import test_tabs { BrowserTab, css, open_tab, role, wait }
 import ../helpers { SilentSpeaker, bells_heard, open_game, score_in, text_of }
 import ../sound/speaker { Speaker }
 
@@ -88,4 +88,30 @@ test "the columns that the book is sorted by have no numbers" {
   tab = open_game()
   tab.click("Tune book")
   expect text_of(tab, "th:has(button)") == "Tune | Street | Gaps | Heard whole"
+}
+
+fn practice_junos_polka() -> BrowserTab {
+  tab = open_game(
+    building: :belfry,
+    hung: [5, 7, 9, 10, 12, 14, 16, 17, 19, 21, 22],
+    streets_known: 7,
+  )
+  for button in ["Tune book", "Practice Juno's Polka"] { tab.click(button) }
+  tab
+}
+
+test "R replays a practice once it's over, and leaves the book open and the save as it was" {
+  set_time_limit(120s)
+  tab = practice_junos_polka()
+  save = tab.stored(:local, "game")
+  wait(1s)
+  tab.press("r")
+  wait(5s)
+  practiced = bells_heard()
+  expect practiced.size == 20
+
+  tab.press("r")
+  wait(6s)
+  expect bells_heard().size == 40 and bells_heard()[20..] == practiced
+  expect tab.is_visible(role(:dialog, "Tune book")) and tab.stored(:local, "game") == save
 }
