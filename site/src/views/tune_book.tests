@@ -115,3 +115,30 @@ test "R replays a practice once it's over, and leaves the book open and the save
   expect bells_heard().size == 40 and bells_heard()[20..] == practiced
   expect tab.is_visible(role(:dialog, "Tune book")) and tab.stored(:local, "game") == save
 }
+
+test "wherever the focus is in the book, R is heard as it is on the page, and no other shortcut is" {
+  set_time_limit(120s)
+  tab = open_game()
+  for button in ["Tune book", "Practice Olive's Rhyme"] { tab.click(button) }
+  wait(7s)
+  match each(0..5) {
+    0 => tab.focus("Close")
+    1 => tab.click(css("th button", showing: "Street"))
+    2 => tab.focus("Practice Hugo's Polka")
+    3 => tab.click(css(".summary"))
+    else => tab.click(css(".tune-title", text: "Juno's Polka"))
+  }
+
+  for key in ["1", "k", "m", "?", "alt+r"] { tab.press(key) }
+  wait(2s)
+  expect bells_heard().size == 10
+
+  // Ten of its notes ring. A key that's held doesn't ask again.
+  tab.key_down("r")
+  wait(7s)
+  tab.key_repeat("r")
+  tab.key_up("r")
+  expect bells_heard().size == 20
+  tab.press("escape")
+  expect tab.count(css("dialog")) == 0 and tab.is_visible("Hear it again")
+}
