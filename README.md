@@ -25,7 +25,9 @@ It's written in Stet, whose pages are experimental. It has been tried only in Ch
 - **Book a grand wedding** when you're invited, and retune for it. Rung whole, it wins a purse.
 - ***Hear it again*** replays the tune that has just been rung, gaps and all.
 
-Press `?` for help and the keys. The game is saved in the browser.
+Press `?` for help and the keys. While the foundry's list of jobs has the focus, a letter picks a job
+instead, so R picks a *Recast* and M picks *Melt down*. That doesn't order it. The game is saved in
+the browser.
 
 ## Grand weddings
 
@@ -55,7 +57,8 @@ Press `?` for help and the keys. The game is saved in the browser.
 ## Hearing a tune again
 
 - **Once a request or a practice has finished,** the sky has a *Hear it again* button, and R does the
-  same. Neither works while any tune is ringing, or when the sky shows no tune.
+  same. Neither works while any tune is ringing, or when the sky shows no tune. R works in the tune
+  book too, and leaves it open.
 - **A replay is the tune as it was rung,** with the same key, timing, notes and gaps. A bell that's
   been cast since fills no gap. Afterward the sky says how many notes rang, and the button is back.
 - **Only bells that you own ever sound, even in a replay.** So the notes of a bell that you've melted

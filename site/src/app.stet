@@ -87,15 +87,20 @@ fn run(shortcut: Shortcut) {
   }
 }
 
+fn hear_key(key: KeyEvent, offered: [shortcuts.Command<Shortcut>]) {
+  if @listener.press(key, offered) is some(shortcut) and not key.repeat { run(shortcut) }
+}
+
+// A key never leaves a dialog, so the tune book has to listen for itself.
+const tune_book_commands = commands.filter(command => command.id == :replay)
+
 view Page() {
   <div
     class="game dark"
     class.with-wedding={saved.wedding is not none}
     class.still={metronome.still_picture.running}
     on.pointerdown={shop.begin_press(event)}
-    on.keydown={
-      if @listener.press(event, commands) is some(shortcut) and not event.repeat { run(shortcut) }
-    }
+    on.keydown={hear_key(event, commands)}
   >
     if saved.is_unreadable {
       <UnreadableSave/>
@@ -112,7 +117,7 @@ view Page() {
         <Foundry/>
       </main>
     }
-    if @overlay == :tune_book { <TuneBook on.close={@overlay = none}/> }
+    if @overlay == :tune_book { <TuneBook on.close={@overlay = none} on.key={hear_key(value, tune_book_commands)}/> }
     if @overlay == :help { <Help on.close={@overlay = none}/> }
     <dialog.ConfirmDialog/>
     <toasts.ToastList/>

@@ -29,7 +29,7 @@ fn entry_for(person: Person) -> Entry {
   }
 }
 
-pub view TuneBook(on.close) {
+pub view TuneBook(on.close, on.key: KeyEvent) {
   live columns = [
     data_table.column("title", "Tune", width: 135),
     data_table.column("street", "Street", width: 125),
@@ -49,7 +49,12 @@ pub view TuneBook(on.close) {
   )
   live whole_count = @entries.count(entry => entry.gaps == 0)
 
-  <dialog.Dialog class="tune-book" aria-label="Tune book" on.close={on.close()}>
+  <dialog.Dialog
+    class="tune-book"
+    aria-label="Tune book"
+    on.close={on.close()}
+    on.keydown={on.key(event)}
+  >
     <header class="row">
       <h2>"Tune book"</h2>
       <button class="small end" on.click={on.close()}>"Close"</button>
