@@ -117,7 +117,9 @@ view Page() {
         <Foundry/>
       </main>
     }
-    if @overlay == :tune_book { <TuneBook on.close={@overlay = none} on.key={hear_key(value, tune_book_commands)}/> }
+    if @overlay == :tune_book {
+      <TuneBook on.close={@overlay = none} on.key={hear_key(value, tune_book_commands)}/>
+    }
     if @overlay == :help { <Help on.close={@overlay = none}/> }
     <dialog.ConfirmDialog/>
     <toasts.ToastList/>

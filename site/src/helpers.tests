@@ -48,7 +48,11 @@ pub fn open_ottos_invitation() -> BrowserTab {
 
 // Day 5, on which Otto's wedding is booked, and Olive and Juno ask for market day. There are 200
 // coins.
-pub fn open_ottos_day(hung: List<BronzePitch>, delighted: List<Int> = [0], building: Building = :bicycle) -> BrowserTab {
+pub fn open_ottos_day(
+  hung: List<BronzePitch>,
+  delighted: List<Int> = [0],
+  building: Building = :bicycle,
+) -> BrowserTab {
   open_save("""
     \{
       "seed": 1, "day": 5, "coins": 200, "streets_known": 2, "delighted": {json.encode(delighted)},

@@ -6,6 +6,7 @@ import ./timbre
 
 pub port Speaker {
   play(bell: Pitch)
+
   // Makes no sound, but does the slow part of playing this bell ahead of time.
   prepare(bell: Pitch)
 }

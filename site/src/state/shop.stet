@@ -29,7 +29,7 @@ pub live is_settling = @settled_day != saved.game.day
 
 // These are on the clock of events and frames. A busy page may hear of a press long after it began.
 var settled_at = 0.0
-var pressed_at = 0.0
+var pressed_at: F64? = none
 
 pub fn begin_press(press: PointerEvent) { @pressed_at = press.time_stamp }
 
@@ -47,7 +47,9 @@ task settle {
 // Whether the player can have seen what they pressed. A key's click has a count of 0, and goes to
 // the button that has the focus, wherever that has moved to.
 pub fn is_aimed(click: PointerEvent) -> Bool {
-  click.click_count == 0 or not @is_settling and @pressed_at >= @settled_at
+  // A screen reader may send a click with no press before it.
+  began = @pressed_at.take() else click.time_stamp
+  click.click_count == 0 or not @is_settling and began >= @settled_at
 }
 
 // The buttons are disabled for anything that would be refused, so a refusal means that this tab
