@@ -151,10 +151,10 @@ books the invitation that it shows.
 - **The bells that are chosen for a wedding make its tune whole, if you hang them before it begins.**
   The tune uses every one, and the present building would hold them if it were empty. No other key
   that fits lacks less bronze, or as little and is lower.
-- **Once it has begun, no bell is lacking exactly when that performance will be whole** on the present
-  bells. Those that are named are just the ones that its remaining notes lack, and those that are
-  marked are just its key's bronze bells. It's called past saving exactly when a note has been missed,
-  or its key needs a bell that doesn't exist.
+- **While it's ringing, you have every bell for it exactly when that performance will be whole** on
+  the present bells. It can't be whole exactly when a note has been missed, or its key needs a bell
+  that doesn't exist. Otherwise it lacks just the bells that its remaining notes do, and the bells to
+  mark are just its key's bronze ones.
 - A booked wedding is the first request on its day, and changes no other day's requests. It's only
   tested that the other two are other people's, and that a player who never books gets the same
   requests and fees as before there were grand weddings.
@@ -163,8 +163,8 @@ books the invitation that it shows.
 
 **Clicks**
 
-- No booking, building or job goes round the check for a click that came too soon after a day's end.
-  That this check lasts one second is only tested.
+- Every booking, building and job first passes the check for a click that came too soon after a day's
+  end. Which clicks that check lets through is only tested.
 
 **Saving**
 
@@ -174,9 +174,9 @@ books the invitation that it shows.
   saves what it should, and that an unreadable save is left alone until you say yes.
 
 The proofs about sound, replays, clicks and saving, and that the page rings in the ringer's key, rest
-on Stet's experimental model of a page. They're about the game as this tab last heard of it. Most proofs leave
-out a move that stops with an error, as one would on a sum too large for 64 bits. Only a save edited
-by hand could reach such a sum.
+on Stet's experimental model of a page. They're about the game as this tab last heard of it. Most
+proofs leave out a move that stops with an error, as one would on a sum too large for 64 bits. Only a
+save edited by hand could reach such a sum.
 
 ### Checked as the page runs
 
