@@ -246,6 +246,7 @@ on a house that's unlit or never invited you.
   notes in, a note was up to 150 ms late. After that they were within about 10 ms, though a tune's
   second note can be later. Slowed twelve times, the polka still took 5.05. That Chromium had no GPU,
   and no real phone has been timed.
+- A click with no press before it, as a screen reader may send, can be dropped once after a day ends.
 - A browser may slow the timers of a hidden tab that's muted, and then its tunes drag.
 - A browser that's killed may lose the last minute of play.
 - A tab that's still running the page from before grand weddings drops them, and their bunting, when
