@@ -1,5 +1,6 @@
 import test_tabs { BrowserTab, css, open_tab, role, wait }
 import ./helpers { open_game, open_ottos_day, open_ottos_invitation, open_save, text_of }
+import ./rules/saves { Save, booked_day, for_market, for_wedding }
 
 with test_tabs
 
@@ -56,7 +57,7 @@ fn open_each_wedding() -> BrowserTab {
   (tab, job) = match each(0..3) {
     0 => (open_ottos_invitation(), "Recast A♭5 as B5")
     1 => (open_ottos_day([20, 22]), "Recast A♭5 as B5")
-    else => (open_save(royal_wedding), "Recast C4 as B5")
+    else => (open_save(royal_wedding.text()), "Recast C4 as B5")
   }
 
   tab.click("B5")
@@ -64,18 +65,13 @@ fn open_each_wedding() -> BrowserTab {
   tab
 }
 
-const royal_wedding = """
-  \{
-    "seed": 1, "day": 105, "streets_known": 9, "delighted": [0],
-    "tower": \{ "building": "tower", "hung": [0, 3], "bought": 3072 \},
-    "wedding": \{ "person": 35, "day": 105, "is_booked": true \}, "inviters": [35],
-    "requests": [
-      \{ "person": 35, "occasion": "wedding" \},
-      \{ "person": 0, "occasion": "market" \},
-      \{ "person": 30, "occasion": "market" \}
-    ]
-  \}
-  """
+const royal_wedding = Save {
+  ..booked_day(35, day: 105),
+  building: :tower,
+  hung: [0, 3],
+  streets_known: 9,
+  requests: [for_wedding(35), for_market(0), for_market(30)],
+}
 
 test "at 1280 by 800, a wedding's card, the requests, the rack and the foundry are all in view" {
   set_time_limit(120s)

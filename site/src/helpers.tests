@@ -6,10 +6,10 @@
 //   2 Mabel's Waltz, in A♭   0 3 0 0 3 0 0 3 0         0 3 0 0 3 0 3 0 0
 //   3 Hugo's Polka, in F♯    2 0 2 0 2 -3 -3 0 2 0 2   2 0 2 0 2 -3 -3 2 0 -3 0
 //   4 Otto's Rhyme, in E     3 3 0 2 3 3 2 2           3 3 0 2 3 2 0 0
-import json
 import test_tabs { BrowserTab, css, open_blank_tab, wait }
 import ./rules/building { Building }
-import ./rules/pitch { BronzePitch, Pitch, weight }
+import ./rules/saves { Save, booked_day }
+import ./rules/pitch { BronzePitch, Pitch }
 import ./sound/speaker { Speaker }
 
 // Opens a saved game in which Juno and Olive ask for market day, and Hugo for a wedding.
@@ -20,22 +20,7 @@ pub fn open_game(
   streets_known: Int = 1,
   delighted: List<Int> = [],
 ) -> BrowserTab {
-  saved = """
-    \{
-      "seed": 1, "coins": {coins}, "streets_known": {streets_known},
-      "delighted": {json.encode(delighted)},
-      "tower": \{
-        "building": "{building.name}", "hung": {json.encode(hung)}, "bought": {hung.sum(weight)}
-      \},
-      "requests": [
-        \{ "person": 1, "occasion": "market" \},
-        \{ "person": 3, "occasion": "wedding" \},
-        \{ "person": 0, "occasion": "market" \}
-      ]
-    \}
-    """
-
-  open_save(saved)
+  open_save(Save { coins, building, hung, streets_known, delighted }.text())
 }
 
 // Day 2, with 400 coins, A♭5 and B♭5, and an invitation to Otto's wedding on day 5.
@@ -53,20 +38,7 @@ pub fn open_ottos_day(
   delighted: List<Int> = [0],
   building: Building = :bicycle,
 ) -> BrowserTab {
-  open_save("""
-    \{
-      "seed": 1, "day": 5, "coins": 200, "streets_known": 2, "delighted": {json.encode(delighted)},
-      "tower": \{
-        "building": "{building.name}", "hung": {json.encode(hung)}, "bought": {hung.sum(weight)}
-      \},
-      "wedding": \{ "person": 4, "day": 5, "is_booked": true \}, "inviters": [4],
-      "requests": [
-        \{ "person": 4, "occasion": "wedding" \},
-        \{ "person": 0, "occasion": "market" \},
-        \{ "person": 1, "occasion": "market" \}
-      ]
-    \}
-    """)
+  open_save(Save { ..booked_day(4), coins: 200, building, hung, delighted }.text())
 }
 
 pub fn open_save(saved: Str) -> BrowserTab {

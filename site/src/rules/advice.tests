@@ -1,13 +1,14 @@
 import codec
 import sha256 { Sha256 }
 import ./game { Game }
+import ./helpers { notes_at, rung_through }
 import ./offers { offers, ringers_choice }
 import ./pitch { Pitch }
 import ./town { townspeople }
-import ./tune { Note, Tune }
+import ./tune { Tune }
 
 fn person_who_hums(pitches: [Pitch]) -> Person {
-  tune = Tune { notes: pitches.map(pitch => Note { pitch, ticks: 1 }), keynote: 0, dance: :jig }
+  tune = Tune { notes: notes_at(pitches), keynote: 0, dance: :jig }
   Person { id: 0, name: "Ada", trade: "tinker", street: :yard, tune }
 }
 
@@ -37,10 +38,8 @@ fn follow_advice(edit game: Game, people: [Person]) {
 }
 
 fn ring_for_a_day(edit game: Game, people: [Person]) {
-  bells = game.tower.bells()
-  request = ringers_choice(game, people)
-  begun = game.begin(request else panic("nobody asked"), people)
-  game.settle(begun.rung_as(begun.ringing.finished_on(bells)), people)
+  request = ringers_choice(game, people) else panic("nobody asked")
+  game.settle(rung_through(game, request, people), people)
 }
 
 test "a player who follows the advice wins in 60 to 100 days" {

@@ -2,7 +2,7 @@ import ./fees { Occasion }
 import ./helpers { rung_through }
 import ./town { townspeople }
 
-fn game_with(coins: Coins) -> Game { Game { ..Game(1, townspeople(1)), coins } }
+fn game_with_coins(coins: Coins) -> Game { Game { ..Game(1, townspeople(1)), coins } }
 
 test "a new game has three requests from the nearest street, and one is a wedding" (seed: Int) {
   requests = Game(seed, townspeople(seed)).requests
@@ -50,7 +50,7 @@ test "of every person and occasion, only the day's three requests are paid" {
 }
 
 test "a request isn't paid for some other tune" {
-  var game = game_with(0)
+  var game = game_with_coins(0)
   stranger = rung_through(game, game.requests[0], townspeople(2))
   expect game.settle(stranger, townspeople(1)) fails NotRequested {}
 }
@@ -66,7 +66,7 @@ test "someone whose tune has become whole asks for it the next morning" (seed: I
 }
 
 test "a bell can be bought with the last coin, but not on credit" {
-  var game = game_with(52)
+  var game = game_with_coins(52)
   expect game.order(game.tower.quote(:cast(21))) fails Refusal.too_dear
   expect game.build(:handcart) fails Refusal.too_dear
   game.order(game.tower.quote(:cast(22)))
@@ -74,14 +74,14 @@ test "a bell can be bought with the last coin, but not on credit" {
 }
 
 test "a street stays known after the bell that reached it is melted" {
-  var game = game_with(100)
+  var game = game_with_coins(100)
   game.order(game.tower.quote(:cast(21)))
   game.order(game.tower.quote(:melt(21)))
   expect game.streets_known == 2
 }
 
 test "a saved game reads back, unless its bronze doesn't add up" {
-  var game = game_with(100)
+  var game = game_with_coins(100)
   game.order(game.tower.quote(:cast(21)))
   saved = json.encode(game)
   expect json.try_decode<Game>(saved) == game
@@ -89,7 +89,7 @@ test "a saved game reads back, unless its bronze doesn't add up" {
 }
 
 test "a save with the wrong number of requests, no day or a false ending can't be read" {
-  saved = json.encode(game_with(100))
+  saved = json.encode(game_with_coins(100))
   (right, wrong) = each(
     (`"requests":[`, `"ignored":[`),
     (`"requests":[`, `"requests":[],"ignored":[`),
@@ -102,7 +102,7 @@ test "a save with the wrong number of requests, no day or a false ending can't b
 }
 
 test "lamps stay lit through every kind of job, and every building" {
-  var game = Game { ..game_with(20_000), delighted: Set.of<PersonId>([0, 2]) }
+  var game = Game { ..game_with_coins(20_000), delighted: Set.of<PersonId>([0, 2]) }
   for job in [tower.Job.cast(22), :recast(22, 19), :melt(19)] { game.order(game.tower.quote(job)) }
   for building in Building.all[1..] { game.build(building) }
   expect game.delighted.keys() == [0, 2]

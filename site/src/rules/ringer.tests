@@ -1,4 +1,4 @@
-fn notes_at(pitches: [Pitch]) -> List<Note> { pitches.map(pitch => Note { pitch, ticks: 1 }) }
+import ./helpers { notes_at }
 
 test "one bell takes the tune's commonest note" {
   ringing = rehearse(notes_at([0, 4, 4, 7]), [24])

@@ -1,25 +1,17 @@
 import ./building { Building }
 import ./fees { fee }
 import ./game { Game }
-import ./helpers { rung_through, tower_with }
+import ./helpers { rung_through }
 import ./offers { offers, ringers_choice }
 import ./pitch { BronzePitch }
+import ./saves { Save, for_market, for_wedding }
 import ./tower { Job, Refusal }
 import ./town { townspeople }
 
 // Day 1 in the town of seed 1. Olive and Juno ask for market day, and Hugo for a wedding.
-fn game_with(coins: Int, building: Building, hung: [BronzePitch], streets_known: Int) -> Game {
-  json.decode<Game>("""
-    \{
-      "seed": 1, "coins": {coins}, "streets_known": {streets_known},
-      "tower": {json.encode(tower_with(building, hung))},
-      "requests": [
-        \{ "person": 0, "occasion": "market" \},
-        \{ "person": 1, "occasion": "market" \},
-        \{ "person": 3, "occasion": "wedding" \}
-      ]
-    \}
-    """)
+fn first_day(coins: Int, building: Building, hung: [BronzePitch], streets_known: Int) -> Game {
+  requests: List<Request> = [for_market(0), for_market(1), for_wedding(3)]
+  json.decode<Game>(Save { coins, building, hung, streets_known, requests }.text())
 }
 
 fn ring(edit game: Game, position: Int) {
@@ -45,13 +37,13 @@ test "a purse is 300 coins times the number of its street" {
 }
 
 test "nobody invites a ringer who hasn't lit a lamp" {
-  var game = game_with(39, :bicycle, [22], 1)
+  var game = first_day(39, :bicycle, [22], 1)
   ring(edit game, 1)
   expect game.wedding is none
 }
 
 test "an invitation stands for two days, and nobody sends a second" {
-  var game = game_with(39, :bicycle, [22], 1), mornings = List<Text>()
+  var game = first_day(39, :bicycle, [22], 1), mornings = List<Text>()
   for _ in 2..=9 {
     keep_ringing(edit game)
     mornings.push(terms(game))
@@ -66,7 +58,7 @@ test "an invitation stands for two days, and nobody sends a second" {
 }
 
 test "a tune that the building could never ring is passed over, and a tie goes by title" {
-  var game = game_with(0, :handcart, [15, 17, 20, 22], 4)
+  var game = first_day(0, :handcart, [15, 17, 20, 22], 4)
   ring(edit game, 0)
   expect terms(game) == "Bess, day 5, purse 1200, pledge 400"
 
@@ -81,14 +73,14 @@ fn book(edit game: Game) {
 
 // Day 2, with Otto's wedding booked for day 5, and 200 coins left.
 fn booked_for_otto() -> Game {
-  var game = game_with(310, :bicycle, [20, 22], 2)
+  var game = first_day(310, :bicycle, [20, 22], 2)
   ring(edit game, 0)
   book(edit game)
   game
 }
 
 test "a pledge can be paid with the last coin, but not on credit" {
-  var poor = game_with(39, :bicycle, [22], 1), game = game_with(40, :bicycle, [22], 1)
+  var poor = first_day(39, :bicycle, [22], 1), game = first_day(40, :bicycle, [22], 1)
   ring(edit poor, 0)
   expect book(edit poor) fails Refusal.too_dear
   ring(edit game, 0)
@@ -97,7 +89,7 @@ test "a pledge can be paid with the last coin, but not on credit" {
 }
 
 test "only the invitation that was shown is booked, in its own town, in time, and once" {
-  var game = game_with(1000, :bicycle, [22], 1)
+  var game = first_day(1000, :bicycle, [22], 1)
   for _ in 2..=5 { keep_ringing(edit game) }
   (junos, mabels) = (Wedding { person: 1, day: 5 }, Wedding { person: 2, day: 7 })
   expect game.book(1, junos) fails Refusal.out_of_date

@@ -1,5 +1,7 @@
 import test_tabs { BoundingBox, BrowserTab, css, open_blank_tab, open_tab, wait }
 import ../helpers { SilentSpeaker, text_of }
+import ../rules/saves { Save, for_market, for_wedding }
+import ../rules/wedding { Wedding }
 import ../sound/speaker { Speaker }
 
 with test_tabs, Speaker = SilentSpeaker {}
@@ -12,32 +14,32 @@ table Device | width: Int | height: Int {
 
 const build_button = ".rack header button"
 
-// The days on which Cyril's invitation comes, gives way to Dot's, and lapses with none to follow.
-const before_cyril = `"day": 5`
-const cyrils_last_day = `"day": 7, "wedding": { "person": 6, "day": 9, "is_booked": false }`
-const before_dot = cyrils_last_day + `, "inviters": [6]`
-const before_nobody = cyrils_last_day + `, "inviters": [1, 2, 3, 4, 5, 6, 7]`
+// The day before Cyril's invitation comes. Olive's fee of 60 would pay for the timber frame.
+const before_cyril = Save {
+  day: 5,
+  coins: 850,
+  building: :handcart,
+  hung: [21, 22],
+  streets_known: 2,
+  delighted: [0],
+  requests: [for_market(0), for_market(1), for_wedding(2)],
+}
 
-// Olive's fee of 60 would pay for the timber frame.
-fn open_day(device: Device, day: Str) -> BrowserTab {
+// Its last day, after which it gives way to Dot's, or lapses with none to follow.
+const before_dot = Save {
+  ..before_cyril,
+  day: 7,
+  wedding: Wedding { person: 6, day: 9 },
+  inviters: [6],
+}
+
+const before_nobody = Save { ..before_dot, inviters: [1, 2, 3, 4, 5, 6, 7] }
+
+fn open_day(device: Device, day: Save) -> BrowserTab {
   tab = open_blank_tab()
   if device == :tablet { tab.add_touch_screen() }
   tab.resize(device.width, device.height)
-  tab.store(
-    :local,
-    "game",
-    """
-      \{
-        "seed": 1, {day}, "coins": 850, "streets_known": 2, "delighted": [0],
-        "tower": \{ "building": "handcart", "hung": [21, 22], "bought": 29 \},
-        "requests": [
-          \{ "person": 0, "occasion": "market" \},
-          \{ "person": 1, "occasion": "market" \},
-          \{ "person": 2, "occasion": "wedding" \}
-        ]
-      \}
-      """,
-  )
+  tab.store(:local, "game", day.text())
   tab.visit("/")
   tab
 }

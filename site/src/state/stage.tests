@@ -1,12 +1,15 @@
 import test_tabs { css, open_tab, wait }
-import ../helpers { SilentSpeaker, bells_heard, open_game, open_ottos_day, score_in, text_of }
+import ../helpers {
+  SilentSpeaker, bells_heard, open_game, open_ottos_day, open_save, score_in, text_of,
+}
+import ../rules/saves { Save, booked_day, everyone_but }
 import ../rules/pitch { BronzePitch }
 import ../sound/speaker { Speaker }
 
 with test_tabs, Speaker = SilentSpeaker {}
 
 test "lighting the last lamp brings fireworks and one peal, and the game goes on" {
-  tab = open_game(hung: [19, 22], streets_known: 9, delighted: List.filled_by(35, i => i + 1))
+  tab = open_game(hung: [19, 22], streets_known: 9, delighted: everyone_but(0))
   expect tab.count(css(".burst")) == 0
   tab.click("Keep ringing")
   wait(1m)
@@ -49,7 +52,7 @@ test "a tab that was left ringing doesn't spend the days of another tab's new to
 
 test "whatever a tab was doing, a new town finds it silent and as if it had just been opened" {
   set_time_limit(120s)
-  tab = open_game(hung: [22], streets_known: 9, delighted: List.filled_by(35, i => i + 1))
+  tab = open_game(hung: [22], streets_known: 9, delighted: everyone_but(0))
   (presses, time): (List<Text>, Duration) = each(
     (["Ring Hugo's Polka for 17 coins"], 1s),
     (["Ring Hugo's Polka for 17 coins"], 7s),
@@ -113,7 +116,7 @@ test "a tune that another tab has overtaken leaves the next day's cards as they'
 }
 
 test "a grand wedding that lights the last lamp is counted, and its news outlasts the peal's start" {
-  tab = open_ottos_day([21, 23], delighted: List.filled_by(36, id => id).filter(id => id != 4))
+  tab = open_ottos_day([21, 23], delighted: everyone_but(4))
   tab.press("1")
   wait(7s)
   expect tab.has_text(css(".welcome"), "You've rung 1 grand wedding whole.")
@@ -121,9 +124,8 @@ test "a grand wedding that lights the last lamp is counted, and its news outlast
 }
 
 test "winning leaves a booking standing" {
-  tab = open_ottos_day([21, 23], delighted: List.filled_by(35, i => i + 1))
-  game = tab.stored(:local, "game") else panic("nothing was saved")
-  tab.store(:local, "game", game.replace(`"day": 5, "coins"`, `"day": 4, "coins"`))
+  eve = Save { ..booked_day(4), day: 4, coins: 200, hung: [21, 23], delighted: everyone_but(0) }
+  tab = open_save(eve.text())
   tab.click("Ring Olive's Rhyme for 90 coins")
   wait(7s)
   expect tab.has_text(css(".welcome"), "You've rung 0 grand weddings whole.")

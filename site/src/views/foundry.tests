@@ -2,6 +2,7 @@ import test_tabs { css, open_tab, wait }
 import ../helpers {
   SilentSpeaker, bells_heard, open_game, open_ottos_invitation, score_in, text_of,
 }
+import ../rules/saves { Save }
 import ../sound/speaker { Speaker }
 
 with test_tabs, Speaker = SilentSpeaker {}
@@ -67,13 +68,7 @@ test "the foundry says why it can't cast a bell" {
 test "a quote that another tab has made stale is refused" {
   tab = open_game(coins: 100, hung: [19])
   tab.type("Job", "Recast G5 as B♭5")
-  game = tab.stored(:local, "game") else panic("nothing was saved")
-  tab.store(
-    :local,
-    "game",
-    game.replace(`"bought": 25`, `"bought": 30, "yard": 5`),
-    is_heard: false,
-  )
+  tab.store(:local, "game", Save { coins: 100, hung: [19], yard: 5 }.text(), is_heard: false)
   tab.click(css("#order"))
   expect tab.is_visible("The game changed in another tab, so nothing was done.")
   expect text_of(tab, ".owned b") == "G5 | C6"

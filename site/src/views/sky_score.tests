@@ -1,5 +1,6 @@
 import test_tabs { BrowserTab, css, open_blank_tab, open_tab, wait }
 import ../helpers { SilentSpeaker, bells_heard, open_game, open_ottos_day, score_in, text_of }
+import ../rules/saves { everyone_but }
 import ../sound/speaker { Speaker }
 
 with test_tabs, Speaker = SilentSpeaker {}
@@ -273,7 +274,7 @@ test "a save that can't be read stops a replay, and its tune is forgotten" {
 
 test "the winner's peal leaves nothing to hear again" {
   set_time_limit(120s)
-  tab = open_game(hung: [22], streets_known: 9, delighted: List.filled_by(35, i => i + 1))
+  tab = open_game(hung: [22], streets_known: 9, delighted: everyone_but(0))
   tab.click("Ring Olive's Rhyme for 60 coins")
   wait(each(7s, 15s))
   expect text_of(tab, ".sky-score h2") == "Every lamp in town is lit"

@@ -1,10 +1,10 @@
-import json
 import test_tabs { BrowserTab, css, open_tab, wait }
 import ../helpers {
   SilentSpeaker, open_game, open_ottos_day, open_ottos_invitation, open_save, score_in, text_of,
   wait_for_day,
 }
-import ../rules/pitch { BronzePitch, weight }
+import ../rules/saves { Save, booked_day }
+import ../rules/pitch { BronzePitch }
 import ../sound/speaker { Speaker }
 
 with test_tabs, Speaker = SilentSpeaker {}
@@ -109,6 +109,7 @@ test "a key that was meant for one invitation doesn't book the next" {
 }
 
 test "a save from before there were grand weddings has no invitation until its next day" {
+  // This text has to stay as the old game wrote it, whatever Save comes to write.
   tab = open_save("""
     \{
       "seed": 1, "day": 40, "coins": 500, "streets_known": 1, "delighted": [0],
@@ -195,18 +196,7 @@ test "once a wedding has missed a note, its card says so and no bell is marked, 
 
 // The save on this person's booked day, in a tower that can hang any bell.
 fn wedding_day(person: Int, hung: [BronzePitch]) -> Text {
-  """
-    \{
-      "seed": 1, "day": 5, "streets_known": 2, "delighted": [0], "inviters": [{person}],
-      "tower": \{ "building": "tower", "hung": {json.encode(hung.list())}, "bought": {hung.sum(weight)} \},
-      "wedding": \{ "person": {person}, "day": 5, "is_booked": true \},
-      "requests": [
-        \{ "person": {person}, "occasion": "wedding" \},
-        \{ "person": 0, "occasion": "market" \},
-        \{ "person": 1, "occasion": "market" \}
-      ]
-    \}
-    """
+  Save { ..booked_day(person), building: :tower, hung }.text()
 }
 
 test "however the bells change in mid-wedding, those that its card names win it, or else none would" {
