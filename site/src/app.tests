@@ -1,5 +1,7 @@
 import test_tabs { BrowserTab, css, open_tab, role, wait }
-import ./helpers { open_game, open_ottos_day, open_ottos_invitation, open_save, text_of }
+import ./helpers {
+  choose_job, open_game, open_ottos_day, open_ottos_invitation, open_save, text_of,
+}
 import ./rules/saves { Save, booked_day, for_market, for_wedding }
 
 with test_tabs
@@ -60,8 +62,7 @@ fn open_each_wedding() -> BrowserTab {
     else => (open_save(royal_wedding.text()), "Recast C4 as B5")
   }
 
-  tab.click("B5")
-  tab.type("Job", job)
+  choose_job(tab, "B5", job)
   tab
 }
 

@@ -6,6 +6,8 @@
 //   2 Mabel's Waltz, in A♭   0 3 0 0 3 0 0 3 0         0 3 0 0 3 0 3 0 0
 //   3 Hugo's Polka, in F♯    2 0 2 0 2 -3 -3 0 2 0 2   2 0 2 0 2 -3 -3 2 0 -3 0
 //   4 Otto's Rhyme, in E     3 3 0 2 3 3 2 2           3 3 0 2 3 2 0 0
+//
+// Mabel's takes 7.44 seconds, and the others about 6. So a test waits 7s for a tune to end.
 import test_tabs { BrowserTab, css, open_blank_tab, wait }
 import ./rules/building { Building }
 import ./rules/saves { Save, booked_day }
@@ -27,7 +29,8 @@ pub fn open_game(
 pub fn open_ottos_invitation() -> BrowserTab {
   tab = open_game(coins: 310, hung: [20, 22], streets_known: 2)
   tab.click("Ring Olive's Rhyme for 90 coins")
-  wait(8s)
+  wait(7s)
+  wait_until_clicks_count()
   tab
 }
 
@@ -48,7 +51,33 @@ pub fn open_save(saved: Str) -> BrowserTab {
   tab
 }
 
-pub fn text_of(tab: BrowserTab, selector: Str) -> Text { tab.texts(css(selector)).join(" | ") }
+pub fn saved_text(tab: BrowserTab) -> Text {
+  tab.stored(:local, "game") else panic("nothing was saved")
+}
+
+// Picks a bell's key in the rack, and one of its jobs in the foundry.
+pub fn choose_job(tab: BrowserTab, key: Str, job: Str) {
+  tab.click(key)
+  tab.type("Job", job)
+}
+
+pub fn order(tab: BrowserTab, key: Str, job: Str) {
+  choose_job(tab, key, job)
+  tab.click(css("#order"))
+}
+
+// Begins a practice, and closes the tune book again.
+pub fn practice(tab: BrowserTab, title: Str) {
+  for button in ["Tune book", "Practice {title}", "Close"] { tab.click(button) }
+}
+
+// For a second after a day ends, a click can't book, build or order.
+pub fn wait_until_clicks_count() { wait(1s) }
+
+// Waits until the sky has come to this note, counting from 1. No note is as short as these steps.
+pub fn wait_for_note(tab: BrowserTab, number: Int) {
+  while tab.count(css(".sky-score .heard")) < number { wait(100ms) }
+}
 
 // Waits while Keep ringing rings the day before this one.
 pub fn wait_for_day(tab: BrowserTab, day: Int) {
@@ -59,6 +88,8 @@ pub fn wait_for_day(tab: BrowserTab, day: Int) {
 
   panic("day {day} didn't come")
 }
+
+pub fn text_of(tab: BrowserTab, selector: Str) -> Text { tab.texts(css(selector)).join(" | ") }
 
 // Reads a drawn tune back, with an o for each note that rings and a dot for each gap.
 pub fn score_in(tab: BrowserTab, selector: Str) -> Text {

@@ -1,5 +1,5 @@
 import test_tabs { BrowserTab, css, open_blank_tab, open_tab, wait }
-import ../helpers { SilentSpeaker, bells_heard, open_game, open_save, text_of }
+import ../helpers { SilentSpeaker, bells_heard, open_game, open_save, saved_text, text_of }
 import ../sound/speaker { Speaker }
 
 with test_tabs, Speaker = SilentSpeaker {}
@@ -36,9 +36,9 @@ test "two tabs on a first visit are in the same town" {
 
 test "opening the page leaves a saved game as it was" {
   tab = open_game(coins: 500, hung: [22])
-  before = tab.stored(:local, "game")
+  before = saved_text(tab)
   expect text_of(open_tab("/"), "#coins") == "500"
-  expect tab.stored(:local, "game") == before
+  expect saved_text(tab) == before
 }
 
 test "a save that can't be read is set aside, and not lost" {
@@ -99,7 +99,7 @@ test "every tab asks about a save that can't be read, until one of them says yes
 
   second.reload()
   expect is_asking(first) and is_asking(second)
-  expect first.stored(:local, "game") == "garbage" and first.stored(:local, "game.unread") is none
+  expect saved_text(first) == "garbage" and first.stored(:local, "game.unread") is none
 
   second.click("Start a new town")
   wait(1m)
@@ -115,13 +115,13 @@ test "every tab asks about a save that can't be read, until one of them says yes
 test "any kind of save that can't be read is asked about, and left as it is" {
   text = each("", " ", "null", "[]", `{"seed":1}`, `{"seed":1,"coi`)
   tab = open_save(text)
-  expect is_asking(tab) and tab.stored(:local, "game") == text
+  expect is_asking(tab) and saved_text(tab) == text
 }
 
 test "if the save can be read again, its game is back, with nothing left going on" {
   set_time_limit(120s)
   tab = if each(true, false) { open_tab("/") } else { open_game(coins: 500, hung: [22]) }
-  (text, screen) = (tab.stored(:local, "game"), tab.screen())
+  (text, screen) = (saved_text(tab), tab.screen())
   tab.click("Keep ringing")
   wait(2s)
   tab.click(each("Help", "New town"))
@@ -149,16 +149,16 @@ test "no move replaces an unreadable save that its tab hasn't heard of" {
 
   for button in presses { tab.click(css(button)) }
   wait(15s)
-  expect tab.stored(:local, "game") == "garbage" and is_asking(tab)
+  expect saved_text(tab) == "garbage" and is_asking(tab)
 }
 
 test "a yes doesn't replace a game that its tab hasn't heard of" {
   tab = open_game(coins: 500)
-  text = tab.stored(:local, "game")
+  text = saved_text(tab)
   tab.store(:local, "game", "garbage")
   tab.store(:local, "game", text, is_heard: false)
   tab.click("Start a new town")
-  expect tab.stored(:local, "game") == text and text_of(tab, "#coins") == "500"
+  expect saved_text(tab) == text and text_of(tab, "#coins") == "500"
 }
 
 test "with no room to set a save aside, a yes leaves it there and the new town can be played" {
@@ -171,7 +171,7 @@ test "with no room to set a save aside, a yes leaves it there and the new town c
   }
 
   expect text_of(tab, ".requests h2") == "Requests, day 3"
-  expect tab.stored(:local, "game") == "garbage"
+  expect saved_text(tab) == "garbage"
 
   // That yes was for this text alone.
   tab.set_storage_full(false)
@@ -180,7 +180,7 @@ test "with no room to set a save aside, a yes leaves it there and the new town c
   expect tab.is_visible("Start a new town") == is_heard
   tab.press("1")
   wait(15s)
-  expect tab.stored(:local, "game") == "other garbage" and tab.is_visible("Start a new town")
+  expect saved_text(tab) == "other garbage" and tab.is_visible("Start a new town")
 }
 
 test "a tab whose last move couldn't be saved still asks, when the save turns unreadable" {
@@ -192,7 +192,7 @@ test "a tab whose last move couldn't be saved still asks, when the save turns un
   tab.store(:local, "game", "garbage", is_heard: each(true, false))
   tab.press("1")
   wait(15s)
-  expect tab.stored(:local, "game") == "garbage" and tab.is_visible("Start a new town")
+  expect saved_text(tab) == "garbage" and tab.is_visible("Start a new town")
   tab.click("Start a new town")
   expect tab.stored(:local, "game.unread") == "garbage" and board(tab) == board(open_tab("/"))
 }

@@ -1,5 +1,5 @@
 import test_tabs { BoundingBox, BrowserTab, css, open_blank_tab, open_tab, wait }
-import ../helpers { SilentSpeaker, text_of }
+import ../helpers { SilentSpeaker, saved_text, text_of }
 import ../rules/saves { Save, for_market, for_wedding }
 import ../rules/wedding { Wedding }
 import ../sound/speaker { Speaker }
@@ -119,7 +119,7 @@ test "whichever tab ends a day, a button that has moved takes only a press begun
   set_time_limit(120s)
   (button, coins_left) = purchases[each(0..purchases.size)]
   tab = open_as_day_ends(is_rung_here: each(true, false))
-  save = tab.stored(:local, "game")
+  save = saved_text(tab)
   tab.click(css(button))
   expect text_of(tab, "#coins") == "910"
 
@@ -129,7 +129,7 @@ test "whichever tab ends a day, a button that has moved takes only a press begun
   tab.pointer_down()
   wait(60ms)
   tab.pointer_up()
-  expect tab.stored(:local, "game") == save
+  expect saved_text(tab) == save
 
   tab.click(css(button))
   expect text_of(tab, "#coins") == coins_left

@@ -1,6 +1,7 @@
 import test_tabs { css, open_tab, wait }
 import ../helpers {
-  SilentSpeaker, bells_heard, open_game, open_ottos_day, open_save, score_in, text_of,
+  SilentSpeaker, bells_heard, choose_job, open_game, open_ottos_day, open_save, saved_text,
+  score_in, text_of, wait_until_clicks_count,
 }
 import ../rules/saves { Save, booked_day, everyone_but }
 import ../rules/pitch { BronzePitch }
@@ -68,11 +69,11 @@ test "whatever a tab was doing, a new town finds it silent and as if it had just
   mover = if each(true, false) { tab } else { open_tab("/") }
   mover.click("New town")
   mover.click("Start over")
-  (heard_so_far, new_save) = (bells_heard(), mover.stored(:local, "game"))
+  (heard_so_far, new_save) = (bells_heard(), saved_text(mover))
   expect text_of(tab, ".stage, .requests") == text_of(open_tab("/"), ".stage, .requests")
 
   wait(15s)
-  expect bells_heard() == heard_so_far and tab.stored(:local, "game") == new_save
+  expect bells_heard() == heard_so_far and saved_text(tab) == new_save
 }
 
 test "whatever is done to the bells in mid-tune, its card and the sky show how it will end" {
@@ -86,8 +87,7 @@ test "whatever is done to the bells in mid-tune, its card and the sky show how i
   )
 
   (tab, founder) = (open_game(coins: 100, hung: hung), open_tab("/"))
-  founder.click(key)
-  founder.type("Job", job)
+  choose_job(founder, key, job)
   tab.press("3")
 
   // One note has gone by, or three, or all twenty.
@@ -110,7 +110,7 @@ test "a tune that another tab has overtaken leaves the next day's cards as they'
   tab.click(css("#order"))
 
   // The same three people ask again.
-  game = tab.stored(:local, "game") else panic("nothing was saved")
+  game = saved_text(tab)
   tab.store(:local, "game", game.replace(`"day":1`, `"day":2`))
   expect text_of(tab, ".requests") == text_of(open_tab("/"), ".requests")
 }
@@ -137,11 +137,12 @@ test "winning leaves a booking standing" {
 test "a new town has no invitation, booking or bunting, and nobody there has invited you" {
   tab = open_ottos_day([21, 23])
   tab.press("1")
-  wait(8s)
+  wait(7s)
+  wait_until_clicks_count()
   if each(true, false) { tab.click(css("#book")) }
   expect tab.count(css(".wedding-card, .bunting")) == 2
   tab.click("New town")
   tab.click("Start over")
   expect tab.count(css(".wedding-card, .bunting, .marked")) == 0
-  expect tab.stored(:local, "game")?.contains(`"inviters":[]`) == true
+  expect saved_text(tab).contains(`"inviters":[]`)
 }

@@ -1,6 +1,7 @@
 import test_tabs { css, open_tab, wait }
 import ../helpers {
-  SilentSpeaker, bells_heard, open_game, open_ottos_invitation, score_in, text_of,
+  SilentSpeaker, bells_heard, choose_job, open_game, open_ottos_invitation, order, score_in,
+  text_of,
 }
 import ../rules/saves { Save }
 import ../sound/speaker { Speaker }
@@ -107,14 +108,11 @@ test "whatever another tab does, the foundry offers a listed job or to keep a be
   set_time_limit(120s)
   (tab, other) = (open_game(coins: 99, hung: [19]), open_tab("/"))
   (key, job) = kinds_of_job[each(0..4)]
-  tab.click(key)
-  tab.type("Job", job)
+  choose_job(tab, key, job)
 
   // The other tab orders each of the jobs, and lastly moves to a new town.
   if kinds_of_job.get(each(0..5)) is some((other_key, other_job)) {
-    other.click(other_key)
-    other.type("Job", other_job)
-    other.click(css("#order"))
+    order(other, other_key, other_job)
   } else {
     other.click("New town")
     other.click("Start over")
@@ -130,8 +128,7 @@ test "whatever another tab does, the foundry offers a listed job or to keep a be
 
 test "a tune that loses its only bell after one note earns one coin" {
   tab = open_game(hung: [23])
-  tab.click("B5, yours")
-  tab.type("Job", "Melt down B5")
+  choose_job(tab, "B5, yours", "Melt down B5")
   tab.click("Ring Hugo's Polka for 9 coins")
   tab.click(css("#order"))
   wait(7s)
@@ -174,8 +171,7 @@ test "a recasting's bill leaves out the tunes that its bell would bring in" {
 test "the longest bill fits a phone" {
   tab = open_game(building: :tower, hung: List.filled_by(23, i => i), streets_known: 9)
   tab.resize(320, 700)
-  tab.click("B5")
-  tab.type("Job", "Recast C4 as B5")
+  choose_job(tab, "B5", "Recast C4 as B5")
   expect tab.is_visible(css(".fee-warning"))
   for part in ["html", ".foundry"] { expect not tab.overflows_horizontally(css(part)) }
 }
@@ -189,8 +185,7 @@ test "each bill shows what its job does for the wedding's tune, whether or not i
   for (key, job, notes) in [
     ("A5", "Recast A♭5 as A5", "9 → 12"), ("B5", "Recast B♭5 as B5", "12 → 16"),
   ] {
-    tab.click(key)
-    tab.type("Job", job)
+    choose_job(tab, key, job)
     expect text_of(tab, ".loss dd, .wedding-notes span") == "2 lb | {notes} of 16 notes"
     tab.click(css("#order"))
   }

@@ -1,7 +1,7 @@
 import test_tabs { BrowserTab, css, open_tab, role, wait }
 import ../helpers {
-  SilentSpeaker, bells_heard, open_game, open_ottos_day, open_ottos_invitation, score_in, text_of,
-  wait_for_day,
+  SilentSpeaker, bells_heard, choose_job, open_game, open_ottos_day, open_ottos_invitation, order,
+  practice, score_in, text_of, wait_for_day, wait_for_note,
 }
 import ../sound/speaker { Speaker }
 
@@ -154,9 +154,7 @@ test "Keep ringing takes a grand wedding that's whole, though its lamp was lit b
   tab = open_ottos_invitation()
   tab.click("Book for 200 coins")
   for (key, job) in [("A5", "Recast A♭5 as A5"), ("B5", "Recast B♭5 as B5")] {
-    tab.click(key)
-    tab.type("Job", job)
-    tab.click(css("#order"))
+    order(tab, key, job)
   }
 
   tab.click("Keep ringing")
@@ -215,7 +213,7 @@ test "being paid for another request loses the pledge, even if the wedding would
 test "neither practice nor a reload in mid-tune ends a booking, and two tabs are paid for it once" {
   set_time_limit(120s)
   first = open_ottos_day([21, 23])
-  for button in ["Tune book", "Practice Otto's Rhyme", "Close"] { first.click(button) }
+  practice(first, "Otto's Rhyme")
   wait(7s)
   first.click("Ring Otto's Rhyme for 900 coins")
   wait(3s)
@@ -250,10 +248,9 @@ test "a bell that's cast just in time wins the purse" {
 
 test "a bell that's melted in mid-wedding loses the pledge, as its bill and both cards foretell" {
   tab = open_ottos_day([21, 23])
-  tab.click("A5, yours")
-  tab.type("Job", "Melt down A5")
+  choose_job(tab, "A5, yours", "Melt down A5")
   tab.click("Ring Otto's Rhyme for 900 coins")
-  while tab.count(css(".sky-score .heard")) < 3 { wait(100ms) }
+  wait_for_note(tab, 3)
   expect text_of(tab, ".wedding-notes span") == "16 → 13 of 16 notes"
   tab.click(css("#order"))
   expect text_of(tab, ".grand .covered, .grand .stakes, .readiness span")

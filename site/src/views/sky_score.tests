@@ -1,5 +1,8 @@
 import test_tabs { BrowserTab, css, open_blank_tab, open_tab, wait }
-import ../helpers { SilentSpeaker, bells_heard, open_game, open_ottos_day, score_in, text_of }
+import ../helpers {
+  SilentSpeaker, bells_heard, open_game, open_ottos_day, order, practice, saved_text, score_in,
+  text_of, wait_for_note, wait_until_clicks_count,
+}
 import ../rules/saves { everyone_but }
 import ../sound/speaker { Speaker }
 
@@ -14,12 +17,6 @@ fn after_junos_polka() -> BrowserTab {
   tab.click("Ring Juno's Polka for 26 coins")
   wait(7s)
   tab
-}
-
-fn order(tab: BrowserTab, key: Str, job: Str) {
-  tab.click(key)
-  tab.type("Job", job)
-  tab.click(css("#order"))
 }
 
 // Returns the bells that the whole replay sounded.
@@ -69,7 +66,7 @@ test "a replay has the same strokes at the same times, as often as it's asked fo
   tab = open_game(coins: 100, hung: [22])
   rung = timeline(tab, "Ring Juno's Polka for 26 coins")
   expect text_of(tab, ".outcome") == "13 of 20 notes rang, for 26 coins."
-  save = tab.stored(:local, "game")
+  save = saved_text(tab)
 
   expect timeline(tab, "Hear it again") == rung
   expect text_of(tab, ".outcome") == "13 of 20 notes rang. It was only a replay."
@@ -77,7 +74,7 @@ test "a replay has the same strokes at the same times, as often as it's asked fo
   wait(7s)
   expect bells_heard() == polka_bells + polka_bells + polka_bells
   expect text_of(tab, "#coins, .requests h2") == "126 | Requests, day 2"
-  expect tab.stored(:local, "game") == save and tab.is_visible("Hear it again")
+  expect saved_text(tab) == save and tab.is_visible("Hear it again")
 }
 
 test "a bell that's been cast since fills no gap in a replay, until the tune is practiced" {
@@ -87,7 +84,7 @@ test "a bell that's been cast since fills no gap in a replay, until the tune is 
   expect hear_again(tab) == polka_bells and score_in(tab, ".sky-score") == polka_score
   expect text_of(tab, ".outcome") == "13 of 20 notes rang. It was only a replay."
 
-  for button in ["Tune book", "Practice Juno's Polka", "Close"] { tab.click(button) }
+  practice(tab, "Juno's Polka")
   wait(7s)
   expect text_of(tab, ".outcome") == "20 of 20 notes rang. It was only practice."
   expect hear_again(tab).size == 20
@@ -99,13 +96,14 @@ test "a replay stays in its key, though the ringer would now choose another" {
   set_time_limit(120s)
   tab = open_game(coins: 100, hung: [22])
   tab.click("Ring Olive's Rhyme for 60 coins")
-  wait(8s)
+  wait(7s)
+  wait_until_clicks_count()
   rung = bells_heard()
   order(tab, "A♭5", "Cast A♭5")
   expect hear_again(tab) == rung and rung[..2] == [24, 22]
   expect tab.has_text(css(".key"), "up 19 semitones")
 
-  for button in ["Tune book", "Practice Olive's Rhyme", "Close"] { tab.click(button) }
+  practice(tab, "Olive's Rhyme")
   expect tab.has_text(css(".key"), "up 17 semitones")
 }
 
@@ -113,7 +111,7 @@ test "the notes that went by before a bell was cast are silent in the replay too
   tab = open_game(coins: 100, hung: [22])
   tab.click("A♭5")
   tab.click("Ring Juno's Polka for 26 coins")
-  while tab.count(css(".sky-score .heard")) < 5 { wait(50ms) }
+  wait_for_note(tab, 5)
   tab.click(css("#order"))
   wait(7s)
   expect text_of(tab, ".outcome") == "18 of 20 notes rang, for 46 coins."
@@ -141,12 +139,12 @@ test "a replayed grand wedding wins no second purse, and only its own tab has it
   wait(7s)
   expect tab.count(css(".news, .toast")) == 2
   wait(15s)
-  save = tab.stored(:local, "game")
+  save = saved_text(tab)
 
   expect hear_again(tab).size == 16
   expect text_of(tab, ".outcome") == "16 of 16 notes rang. It was only a replay."
   expect text_of(tab, "#coins, .requests h2") == "1,100 | Requests, day 6"
-  expect tab.count(css(".news, .toast")) == 0 and tab.stored(:local, "game") == save
+  expect tab.count(css(".news, .toast")) == 0 and saved_text(tab) == save
   expect_no_replay(other)
   tab.reload()
   expect_no_replay(tab)
@@ -180,7 +178,7 @@ test "a request or a practice cuts a replay short, and goes as it would without 
     before = bells_heard().size
     for button in presses { tab.click(css(button)) }
     wait(15s)
-    ending = (bells_heard()[before..].list(), text_of(tab, ".outcome"), tab.stored(:local, "game"))
+    ending = (bells_heard()[before..].list(), text_of(tab, ".outcome"), saved_text(tab))
     tab.close()
     ending
   })
@@ -221,7 +219,7 @@ test "whatever another tab does to the bells in mid-replay, the sky shows how it
     each(("A♭5", "Cast A♭5", polka_score), ("B♭5, yours", "Melt down B♭5", ".oo.o.oo...oo.o..o.."))
 
   tab.press("r")
-  while tab.count(css(".sky-score .heard")) < 7 { wait(50ms) }
+  wait_for_note(tab, 7)
   order(founder, key, job)
   expect score_in(tab, ".sky-score") == score
   wait(7s)
@@ -231,13 +229,13 @@ test "whatever another tab does to the bells in mid-replay, the sky shows how it
 test "a replay on a booked wedding's day leaves the booking and the requests alone" {
   set_time_limit(120s)
   tab = open_ottos_day([21, 23])
-  for button in ["Tune book", "Practice Otto's Rhyme", "Close"] { tab.click(button) }
+  practice(tab, "Otto's Rhyme")
   wait(7s)
-  before = (text_of(tab, ".requests, .wedding-card"), tab.stored(:local, "game"))
+  before = (text_of(tab, ".requests, .wedding-card"), saved_text(tab))
   tab.press("r")
   for time in [1s, 6s] {
     wait(time)
-    expect (text_of(tab, ".requests, .wedding-card"), tab.stored(:local, "game")) == before
+    expect (text_of(tab, ".requests, .wedding-card"), saved_text(tab)) == before
   }
 
   expect text_of(tab, ".outcome") == "16 of 16 notes rang. It was only a replay."
@@ -261,7 +259,7 @@ test "two tabs replay their own tunes at once, even one that wasn't paid" {
 test "a save that can't be read stops a replay, and its tune is forgotten" {
   set_time_limit(120s)
   tab = after_junos_polka()
-  save = tab.stored(:local, "game")
+  save = saved_text(tab)
   tab.press("r")
   wait(1s)
   tab.store(:local, "game", "garbage")

@@ -1,5 +1,5 @@
 import test_tabs { BrowserTab, css, open_tab, role, wait }
-import ../helpers { SilentSpeaker, bells_heard, open_game, score_in, text_of }
+import ../helpers { SilentSpeaker, bells_heard, open_game, saved_text, score_in, text_of }
 import ../sound/speaker { Speaker }
 
 with test_tabs, Speaker = SilentSpeaker {}
@@ -103,7 +103,7 @@ fn practice_junos_polka() -> BrowserTab {
 test "R replays a practice once it's over, and leaves the book open and the save as it was" {
   set_time_limit(120s)
   tab = practice_junos_polka()
-  save = tab.stored(:local, "game")
+  save = saved_text(tab)
   wait(1s)
   tab.press("r")
   wait(5s)
@@ -113,7 +113,7 @@ test "R replays a practice once it's over, and leaves the book open and the save
   tab.press("r")
   wait(6s)
   expect bells_heard().size == 40 and bells_heard()[20..] == practiced
-  expect tab.is_visible(role(:dialog, "Tune book")) and tab.stored(:local, "game") == save
+  expect tab.is_visible(role(:dialog, "Tune book")) and saved_text(tab) == save
 }
 
 test "wherever the focus is in the book, R is heard as it is on the page, and no other shortcut is" {

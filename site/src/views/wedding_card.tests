@@ -1,7 +1,7 @@
 import test_tabs { BrowserTab, css, open_tab, wait }
 import ../helpers {
-  SilentSpeaker, open_game, open_ottos_day, open_ottos_invitation, open_save, score_in, text_of,
-  wait_for_day,
+  SilentSpeaker, open_game, open_ottos_day, open_ottos_invitation, open_save, order, saved_text,
+  score_in, text_of, wait_for_day, wait_for_note, wait_until_clicks_count,
 }
 import ../rules/saves { Save, booked_day }
 import ../rules/pitch { BronzePitch }
@@ -12,12 +12,9 @@ with test_tabs, Speaker = SilentSpeaker {}
 fn open_junos_invitation(coins_on_day_1: Int) -> BrowserTab {
   tab = open_game(coins: coins_on_day_1, hung: [22])
   tab.click("Ring Olive's Rhyme for 60 coins")
-  wait(8s)
+  wait(7s)
+  wait_until_clicks_count()
   tab
-}
-
-fn saved_text(tab: BrowserTab) -> Text {
-  tab.stored(:local, "game") else panic("nothing was saved")
 }
 
 test "an invitation shows its terms, its tune, the bells that it lacks and the coins that are short" {
@@ -151,15 +148,6 @@ const cant_be_whole = "It can't be whole now"
 // The card's advice, and then the bells that the rack marks.
 fn advice(tab: BrowserTab) -> Text { text_of(tab, ".lacks, .marked b") }
 
-fn wait_for_note(tab: BrowserTab, number: Int) {
-  while tab.count(css(".sky-score .heard")) < number { wait(190ms) }
-}
-
-fn cast(tab: BrowserTab, bell: Str) {
-  tab.click(bell)
-  tab.click(css("#order"))
-}
-
 // It's rung up 3 semitones, on B♭5, A5 and the missing G5. Up 5, it would lack only the lighter B5.
 fn begin_ottos_wedding() -> BrowserTab {
   tab = open_ottos_day([21, 22], building: :handcart)
@@ -172,7 +160,7 @@ fn begin_ottos_wedding() -> BrowserTab {
 test "a ringing wedding's card names the bell that its own key lacks, which wins the purse" {
   tab = begin_ottos_wedding()
   wait_for_note(tab, 2)
-  cast(tab, "G5")
+  order(tab, "G5", "Cast G5")
   expect advice(tab) == "{has_every_bell} | G5 | A5 | B♭5"
   wait(7s)
   expect tab.has_text(css(".outcome"), "16 of 16 notes rang, for 925 coins.")
@@ -182,12 +170,12 @@ test "a ringing wedding's card names the bell that its own key lacks, which wins
 test "once a wedding has missed a note, its card says so and no bell is marked, whatever is cast" {
   tab = begin_ottos_wedding()
   wait_for_note(tab, 2)
-  cast(tab, "B5")
+  order(tab, "B5", "Cast B5")
   expect advice(tab) == "Lacks G5 | G5 | A5 | B♭5"
   wait_for_note(tab, 3)
   expect advice(tab) == cant_be_whole
   wait_for_note(tab, 10)
-  cast(tab, "G5")
+  order(tab, "G5", "Cast G5")
   expect advice(tab) == cant_be_whole
   wait(7s)
   expect text_of(tab, ".outcome, .news")
@@ -227,7 +215,7 @@ test "however the bells change in mid-wedding, those that its card names win it,
     "game",
     wedding_day(person, if said == cant_be_whole { every_bell } else { later + named }),
   )
-  wait(8s)
+  wait(8s)  // That's long enough for Mabel's Waltz.
   expect tab.has_text(css(".news"), if said == cant_be_whole { "is lost" } else { "You win" })
 }
 
