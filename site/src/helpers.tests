@@ -110,3 +110,6 @@ pub SilentSpeaker is Speaker {
 }
 
 pub fn bells_heard() -> List<Int> { Speaker.play.calls.map(call => call.args.bell) }
+
+// Juno's Polka on B♭5 and C6, with a gap for each A♭5.
+pub const polka_bells: List<Int> = [24, 24, 24, 22, 24, 22, 22, 24, 24, 24, 22, 24, 22]

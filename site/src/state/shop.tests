@@ -1,5 +1,5 @@
 import test_tabs { BoundingBox, BrowserTab, css, open_blank_tab, open_tab, wait }
-import ../helpers { SilentSpeaker, saved_text, text_of }
+import ../helpers { SilentSpeaker, open_game, saved_text, text_of }
 import ../rules/saves { Save, for_market, for_wedding }
 import ../rules/wedding { Wedding }
 import ../sound/speaker { Speaker }
@@ -141,6 +141,18 @@ test "the keyboard needn't wait as a day ends, since its focus moves with the bu
   tab = open_as_day_ends(is_rung_here: true)
   tab.press_in(css(button), each("enter", "space"))
   expect text_of(tab, "#coins") == coins_left
+}
+
+test "the buttons that spend coins are dimmed as a day ends, and not before or for long" {
+  tab = open_game(coins: 300, hung: [22])
+  for button in ["B5", "Ring Olive's Rhyme for 60 coins"] { tab.click(button) }
+  wait(6070ms)
+  expect text_of(tab, "#coins, .settling") == "300"
+  wait(510ms)
+  expect text_of(tab, ".settling")
+    == "Book for 100 coins | Build a handcart 200 coins | Cast B5 40 coins"
+  wait(1s)
+  expect text_of(tab, "#coins, .settling") == "360"
 }
 
 test "a request can be rung as soon as a day has ended" {

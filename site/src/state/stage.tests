@@ -1,7 +1,7 @@
-import test_tabs { css, open_tab, wait }
+import test_tabs { BrowserTab, css, open_tab, wait }
 import ../helpers {
-  SilentSpeaker, bells_heard, choose_job, open_game, open_ottos_day, open_save, saved_text,
-  score_in, text_of, wait_until_clicks_count,
+  SilentSpeaker, bells_heard, choose_job, open_game, open_ottos_day, open_save, polka_bells,
+  practice, saved_text, score_in, text_of, wait_until_clicks_count,
 }
 import ../rules/saves { Save, booked_day, everyone_but }
 import ../rules/pitch { BronzePitch }
@@ -24,6 +24,41 @@ test "lighting the last lamp brings fireworks and one peal, and the game goes on
   expect tab.has_text(css(".outcome"), "notes rang")
   tab.reload()
   expect tab.has_text(css(".welcome"), "By day 1, all 36")
+}
+
+// Returns just after the peal's first stroke, which follows the 20 of Olive's Rhyme.
+fn begin_peal() -> BrowserTab {
+  tab = open_game(hung: [19, 22], streets_known: 9, delighted: everyone_but(0))
+  tab.click("Ring Olive's Rhyme for 60 coins")
+  wait(6700ms)
+  expect bells_heard()[20..] == [24]
+  tab
+}
+
+test "a practice cuts the peal short, and the fireworks stay" {
+  set_time_limit(120s)
+  tab = begin_peal()
+  practice(tab, "Olive's Rhyme")
+  wait(7s)
+  expect bells_heard()[21..] == bells_heard()[..20]
+  expect tab.count(css(".burst")) == 6 and text_of(tab, "#coins") == "95"
+}
+
+test "Keep ringing doesn't wait for the peal, if it's turned on again" {
+  tab = begin_peal()
+  tab.press("k")
+  wait(1600ms)
+  expect tab.count(css(".playing")) == 1 and tab.is_checked("Keep ringing")
+}
+
+test "Keep ringing waits for a practice" {
+  tab = open_game(hung: [22])
+  tab.click("Keep ringing")
+  practice(tab, "Juno's Polka")
+  wait(7s)
+  expect bells_heard() == polka_bells
+  wait(500ms)
+  expect text_of(tab, ".playing h3") == "Olive's Rhyme" and bells_heard().size == 14
 }
 
 test "a new town asks first, and then stops the tune that's being rung" {

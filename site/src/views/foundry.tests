@@ -19,6 +19,23 @@ test "a new bell is paid for once, rung once, and fills in the requests" {
     == "13 of 20 notes | 17 of 22 notes | 20 of 20 notes Whole at last!"
 }
 
+test "the bicycle bell sounds when it's picked, and the foundry has no job for it" {
+  tab = open_game()
+  tab.click("C6, yours")
+  expect bells_heard() == [24]
+  expect text_of(tab, ".foundry h2, .reach")
+    == "The bicycle bell C6 | Carries to Tinker's Yard, and earns 1 coin a note."
+  expect tab.has_text(css(".idle"), "It's only tin")
+  expect tab.count(css(".foundry select, .foundry button")) == 0
+}
+
+test "a bell that reaches two new streets brings in the people of both" {
+  tab = open_game(coins: 400, building: :handcart)
+  order(tab, "F♯5", "Cast F♯5")
+  expect text_of(tab, "#coins") == "272"
+  expect tab.is_visible("It carries to Fish Row! 8 more people have tunes for you.")
+}
+
 test "each job says what it would do for the town's tunes" {
   tab = open_game(hung: [22])
   tab.click("G5")

@@ -39,6 +39,13 @@ test "a double click builds one building, which has more hooks and bears deeper 
   expect text_of(tab, "#coins") == "4,800" and tab.count(css(".locked")) == 15
 }
 
+test "the great tower bears every bell, and leaves nothing more to build" {
+  tab = open_game(coins: 6000, building: :belfry, hung: [22])
+  tab.click(css(".rack header button"))
+  expect text_of(tab, "#coins, .rack h2") == "0 | Your great tower 1 of 24 hooks used"
+  expect tab.count(css(".locked, .rack header button")) == 0
+}
+
 test "a building can't be bought on credit" {
   expect open_game(coins: 199).is_disabled(css(".rack header button"))
 }

@@ -1,15 +1,13 @@
 import test_tabs { BrowserTab, css, open_blank_tab, open_tab, wait }
 import ../helpers {
-  SilentSpeaker, bells_heard, open_game, open_ottos_day, order, practice, saved_text, score_in,
-  text_of, wait_for_note, wait_until_clicks_count,
+  SilentSpeaker, bells_heard, open_game, open_ottos_day, order, polka_bells, practice, saved_text,
+  score_in, text_of, wait_for_note, wait_until_clicks_count,
 }
 import ../rules/saves { everyone_but }
 import ../sound/speaker { Speaker }
 
 with test_tabs, Speaker = SilentSpeaker {}
 
-// Juno's Polka on B♭5 and C6, with a gap for each A♭5.
-const polka_bells: List<Int> = [24, 24, 24, 22, 24, 22, 22, 24, 24, 24, 22, 24, 22]
 const polka_score = ".oo.o.oooo.oo.o.ooo."
 
 fn after_junos_polka() -> BrowserTab {

@@ -1,5 +1,7 @@
 import test_tabs { BrowserTab, css, open_tab, role, wait }
-import ../helpers { SilentSpeaker, bells_heard, open_game, saved_text, score_in, text_of }
+import ../helpers {
+  SilentSpeaker, bells_heard, open_game, polka_bells, saved_text, score_in, text_of,
+}
 import ../sound/speaker { Speaker }
 
 with test_tabs, Speaker = SilentSpeaker {}
@@ -35,6 +37,31 @@ test "a request cuts practice short" {
   tab.click("Ring Juno's Polka for 16 coins")
   wait(7s)
   expect bells_heard().size == 1 + 8 and text_of(tab, ".sky-score h2") == "Juno's Polka"
+}
+
+test "one practice cuts another short" {
+  tab = open_game(hung: [22])
+  for button in ["Tune book", "Practice Olive's Rhyme"] { tab.click(button) }
+  wait(500ms)
+  expect bells_heard() == [24, 22]
+  tab.click("Practice Juno's Polka")
+  wait(7s)
+  expect bells_heard()[2..] == polka_bells
+  expect text_of(tab, "#coins, .outcome") == "35 | 13 of 20 notes rang. It was only practice."
+}
+
+test "nothing can be practiced until a request is over" {
+  tab = open_game(hung: [22])
+  for button in ["Ring Juno's Polka for 26 coins", "Tune book"] { tab.click(button) }
+
+  // The polka has 32 ticks of 180 ms.
+  for (time, disabled) in [(0ms, 4), (5750ms, 4), (10ms, 0)] {
+    wait(time)
+    expect tab.count(css("td button")) == 4 and tab.count(css("td button:disabled")) == disabled
+  }
+
+  tab.reload()
+  expect text_of(tab, "#coins, .sky-score h2") == "61 | Welcome back"
 }
 
 test "sorting by street goes up the hill" {

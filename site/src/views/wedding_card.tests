@@ -182,6 +182,19 @@ test "once a wedding has missed a note, its card says so and no bell is marked, 
     == "15 of 16 notes rang, for 23 coins. | Your pledge of 200 for Otto's grand wedding is lost."
 }
 
+test "only the tab that's ringing a wedding goes by its key, even to a bell that's too deep" {
+  (tab, other) = (open_ottos_day([19, 20]), open_tab("/"))
+  for it in [tab, other] { expect advice(it) == "Lacks A5 B5 | A5 | B5" }
+  tab.press("1")
+  expect advice(tab) == "Lacks F5 | F5 | G5 | A♭5"
+  tab.click("F5")
+  expect text_of(tab, ".problem") == "It takes a handcart to bear this bell."
+  expect advice(other) == "Lacks A5 B5 | A5 | B5"
+  wait(7s)
+  expect text_of(tab, "#coins, .outcome") == "224 | 12 of 16 notes rang, for 24 coins."
+  expect text_of(tab, ".news") == "Your pledge of 200 for Otto's grand wedding is lost."
+}
+
 // The save on this person's booked day, in a tower that can hang any bell.
 fn wedding_day(person: Int, hung: [BronzePitch]) -> Text {
   Save { ..booked_day(person), building: :tower, hung }.text()
