@@ -7,6 +7,7 @@ import widgets/tooltips
 import ./rules/game { Game }
 import ./scene/scene { Scene }
 import ./sound/speaker { BrowserSpeaker, Speaker }
+import ./state/keep_ringing
 import ./state/metronome
 import ./state/ropes
 import ./state/saved
@@ -80,7 +81,7 @@ fn run(shortcut: Shortcut) {
   match shortcut {
     :ring(position) => stage.perform(saved.game.requests.get(position) else return)
     :replay => stage.replay()
-    :keep_ringing => stage.set_automatic(not stage.is_automatic)
+    :keep_ringing => keep_ringing.set(not keep_ringing.is_on)
     :tune_book => @overlay = :tune_book
     :mute => ropes.toggle_sound()
     :help => @overlay = :help

@@ -1,8 +1,6 @@
 // The tune that's being rung, or that was rung last.
-import widgets/toasts
 import ../rules/beat { Beat }
 import ../rules/game { Performance }
-import ../rules/offers { offer_for, ringers_choice }
 import ../rules/pitch { Bells, BronzePitch, is_natural }
 import ../rules/replay { Replay, repeated }
 import ../rules/requests { Request }
@@ -10,13 +8,14 @@ import ../rules/retuning { needs_of }
 import ../rules/ringer { Ringing, rehearse }
 import ../rules/town { Person, PersonId }
 import ../rules/wedding { Wedding }
+import ./earnings { Payment }
 import ./metronome
 import ./ropes
 import ./saved
 
 pub type Outcome =
   | ringing
-  | paid(coins: Int, is_first_whole: Bool, wedding_news: Text?)
+  | paid(Payment)
   | overtaken
   | practiced
   | replaying(Replay)
@@ -33,7 +32,7 @@ pub fn Recital.finished_on(self, bells: Bells) -> Ringing {
 pub fn Recital.replayable(self) -> Ringing? {
   match @outcome {
     :ringing | :replaying(_) => none
-    :paid(_, _, _) | :overtaken | :practiced => @ringing
+    :paid(_) | :overtaken | :practiced => @ringing
     :replayed(original) => original
   }
 }
@@ -117,30 +116,6 @@ task prepare_next_bell {
   if @next_pitch is some(pitch) { ropes.prepare(pitch) }
 }
 
-fn news_of(grand: Wedding, is_won: Bool) -> Text {
-  name = saved.people[grand.person].name
-  if not is_won {
-    return "Your pledge of {grand.pledge()} for {name}'s grand wedding is lost."
-  }
-
-  "You win {name}'s purse of {grand.purse().with_commas()}, and your pledge of {grand.pledge()} back!"
-}
-
-// Another tab may have rung that day meanwhile, and then it has had the fee and dealt new requests.
-fn collect_fee(performance: Performance) -> Outcome {
-  Performance { request, ringing, .. } = performance
-  offer = offer_for(saved.game, request, saved.people[request.person], ringing)
-  news = saved.game.todays_wedding().map(grand => news_of(grand, is_won: offer.prize > 0))
-  saved.settle(performance) catch _ { return :overtaken }
-
-  // The sky has the news too, but Keep ringing or the last lamp would clear it before it was read.
-  if news is some(text) {
-    toasts.show(text, kind: if offer.prize > 0 { :success } else { :warning }, duration: 10s)
-  }
-
-  :paid(offer.total(), offer.would_delight, news)
-}
-
 pub action perform(request: Request) {
   skip if running
 
@@ -151,7 +126,9 @@ pub action perform(request: Request) {
   person = saved.people[request.person]
   @taken = begun
   ringing = await ring_through(person, begun.ringing, is_paid: true)
-  @recital = Recital { person, ringing, outcome: collect_fee(begun.rung_as(ringing)) }
+  payment = earnings.collect(begun.rung_as(ringing))
+  outcome: Outcome = if payment is some(paid) { :paid(paid) } else { :overtaken }
+  @recital = Recital { person, ringing, outcome }
   if saved.game.won_on == begun.day { celebrate() }
 }
 
@@ -200,7 +177,6 @@ pub action replay() {
 action celebrate() {
   skip if running
 
-  @is_automatic = false
   @recital = none
   var beat = Beat()
   for _ in 0..3 {
@@ -212,27 +188,8 @@ action celebrate() {
   }
 }
 
-pub var is_automatic = false
-
-// The day on which Keep ringing switched itself off, rather than lose a pledge.
-pub var declined_on: Int? = none
-
-pub fn set_automatic(is_on: Bool) {
-  @is_automatic = is_on
-  @declined_on = none
-}
-
-task carry_on {
-  run while @is_automatic and not perform.running and not practice.running and not replay.running
-
-  await sleep(1500ms)
-  if ringers_choice(saved.game, saved.people) is some(request) {
-    perform(request)
-  } else {
-    @declined_on = saved.game.day
-    @is_automatic = false
-  }
-}
+pub live is_ringing_tune = perform.running or practice.running or replay.running
+pub live is_pealing = celebrate.running
 
 // Nothing carries over into a new town, whichever tab moved there, or past a save that can't be
 // read.
@@ -243,6 +200,5 @@ task clear_stage {
   practice.stop()
   replay.stop()
   celebrate.stop()
-  set_automatic(false)
   @recital = none
 }

@@ -2,6 +2,7 @@
 import icons { Icon }
 import ../rules/offers { Offer, offer_for, offers }
 import ../rules/wedding { Wedding }
+import ../state/keep_ringing
 import ../state/saved
 import ../state/stage
 import ./score { Score }
@@ -19,8 +20,8 @@ pub view RequestBoard() {
           type="checkbox"
           role="switch"
           data-tip={keep_ringing_tip}
-          checked={stage.is_automatic}
-          on.change={stage.set_automatic(checked)}
+          checked={keep_ringing.is_on}
+          on.change={keep_ringing.set(checked)}
         />
         "Keep ringing"
       </label>
@@ -86,7 +87,7 @@ view Stakes(grand: Wedding, offer: Offer) {
       "Ringing this forfeits your pledge of {grand.pledge()}."
     } else if offer.prize > 0 {
       "Fee {offer.fee.with_commas()} + purse {grand.purse().with_commas()} + pledge {grand.pledge()}"
-    } else if stage.declined_on == grand.day {
+    } else if keep_ringing.declined_on == grand.day {
       "Keep ringing stopped: gaps would lose the pledge."
     } else {
       "Its gaps would lose your pledge of {grand.pledge()}."

@@ -2,6 +2,7 @@
 import icons { Icon }
 import ../rules/pitch { letter }
 import ../rules/town { population }
+import ../state/earnings { Payment }
 import ../state/saved
 import ../state/stage { Recital }
 import ./score { Score }
@@ -21,7 +22,7 @@ expect key_text(0, -1) == "down 1 semitone, from C to B"
 fn outcome_text(recital: Recital) -> Text {
   match recital.outcome {
     :ringing | :replaying(_) => ""
-    :paid(coins, is_first_whole, _) => {
+    :paid(Payment { coins, is_first_whole, .. }) => {
       earned = "{notes_text(recital.ringing)} rang, for {coins.with_noun("coin", "coins")}."
       if is_first_whole { "{earned} {recital.person.name} lights a lamp for you!" } else { earned }
     }
@@ -35,7 +36,9 @@ pub view SkyScore() {
   <div class="sky-score">
     if stage.recital is some(recital) { <NowRinging recital={recital}/> } else { <Welcome/> }
     <p class="outcome" role="status">{stage.recital.map(outcome_text) else ""}</p>
-    if stage.recital?.outcome is some(:paid(_, _, some(news))) { <p class="news">{news}</p> }
+    if stage.recital?.outcome is some(:paid(payment)) and payment.wedding_news is some(news) {
+      <p class="news">{news}</p>
+    }
   </div>
 }
 
