@@ -7,6 +7,10 @@ import ./ringer { Ringing, Shift, covered, rehearse }
 import ./tower { Tower }
 import ./tune { Note }
 
+// What it takes to ring a tune whole, before it begins or partway through: all of the bronze bells
+// of its key, and those of them that have still to be hung.
+pub data Needs { bells: List<BronzePitch>, lacking: List<BronzePitch> }
+
 // A key, and all of the bronze bells that the tune uses in it, whether they're hung or not.
 pub data Retuning { shift: Shift, bells: List<BronzePitch> }
 
@@ -31,6 +35,10 @@ pub fn Retuning.lacking(self, tower: Tower) -> List<BronzePitch> {
   }
 
   @bells.filter(bell => not tower.hung.has(bell))
+}
+
+pub fn Retuning.needs(self, tower: Tower) -> Needs {
+  Needs { bells: @bells, lacking: @lacking(tower) }
 }
 
 pub fn Retuning.pounds_lacking(self, tower: Tower) -> Int { @lacking(tower).sum(weight) }
@@ -122,10 +130,8 @@ pub fn makes_whole(notes: [Note], tower: Tower, retuned: Tower) -> Bool {
   is_whole(rehearse(notes, retuned.bells()).strokes)
 }
 
-// For a tune that has begun: the bronze bells of its key, and those that the notes to come lack.
-pub data Needs { bells: List<BronzePitch>, lacking: List<BronzePitch> }
-
-// This is none if no bells could make the tune whole now.
+// For a tune that has begun, only the notes to come can lack a bell. This is none if no bells could
+// make it whole now.
 pub fn needs_of(so_far: Ringing, tower: Tower) -> Needs? {
   spec to_come = so_far.notes[so_far.strokes.size..]
   claim (result is none)

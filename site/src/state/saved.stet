@@ -5,7 +5,6 @@ import ../rules/building { Building }
 import ../rules/game { Game, Performance }
 import ../rules/pitch { Pitch, bicycle_bell }
 import ../rules/requests { Request }
-import ../rules/retuning { Retuning, lightest_retuning }
 import ../rules/ringer { Ringing, is_ringers_key }
 import ../rules/tower { Quote, Refusal }
 import ../rules/town { Person, townspeople }
@@ -62,12 +61,6 @@ pub live wedding = @game.wedding
 pub live people = townspeople(@town_seed)
 pub live known_people: List<Person> = @people[..@known_count]
 pub live bells = @tower.bells()
-
-pub live retuning: Retuning? = if @wedding is some(standing) {
-  lightest_retuning(@people[standing.person].tune.notes, @tower)
-} else {
-  none
-}
 
 pub fn move_to_new_town() {
   if may_save() { @slot.set(new_game()) }

@@ -1,13 +1,11 @@
 // The tune that's being rung, or that was rung last.
 import ../rules/beat { Beat }
 import ../rules/game { Performance }
-import ../rules/pitch { Bells, BronzePitch, is_natural }
+import ../rules/pitch { Bells, is_natural }
 import ../rules/replay { Replay, repeated }
 import ../rules/requests { Request }
-import ../rules/retuning { needs_of }
-import ../rules/ringer { Ringing, rehearse }
+import ../rules/ringer { Ringing }
 import ../rules/town { Person, PersonId }
-import ../rules/wedding { Wedding }
 import ./earnings { Payment }
 import ./metronome
 import ./ropes
@@ -58,23 +56,6 @@ pub fn progress_of_request(request: Request) -> Ringing? {
   }
 
   progress_of(request.person)
-}
-
-// The same for the grand wedding. Once it has begun, its key and its past notes stay.
-pub fn wedding_progress() -> Ringing? {
-  progress_of_request((try saved.game.todays_wedding()).request())
-}
-
-// How the grand wedding would go on these bells.
-pub fn wedding_tune(grand: Wedding, bells: Bells) -> Ringing {
-  wedding_progress()?.finished_on(bells) else rehearse(saved.people[grand.person].tune.notes, bells)
-}
-
-// The bronze bells that it takes to ring it whole.
-pub live wedding_bells: List<BronzePitch> = if wedding_progress() is some(so_far) {
-  needs_of(so_far, saved.tower)?.bells else []
-} else {
-  saved.retuning?.bells else []
 }
 
 // Rings the next note, on the bells that are there at this moment.

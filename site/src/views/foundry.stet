@@ -10,7 +10,7 @@ import ../rules/tower { Job, Quote, coins_per_pound }
 import ../rules/wedding { Wedding }
 import ../state/saved
 import ../state/shop
-import ../state/stage
+import ../state/wedding_advice
 import ./words { Coins, notes_text, pounds, shortfall_text, signed }
 
 fn job_title(job: Job) -> Text {
@@ -134,8 +134,8 @@ view Bill(quote: Quote) {
 }
 
 view WeddingNotes(wedding: Wedding, job: Job) {
-  live before = stage.wedding_tune(wedding, saved.bells)
-  live after = stage.wedding_tune(wedding, job.applied_to(saved.bells))
+  live before = wedding_advice.tune_on(wedding, saved.bells)
+  live after = wedding_advice.tune_on(wedding, job.applied_to(saved.bells))
 
   <p class="wedding-notes">
     "{saved.people[wedding.person].name}'s grand wedding "

@@ -5,7 +5,7 @@ import ../rules/pitch { BronzePitch, Pitch, bicycle_bell, is_natural, note_name 
 import ../rules/streets { reach }
 import ../state/saved
 import ../state/shop
-import ../state/stage
+import ../state/wedding_advice
 import ./bell_shape { BellShape }
 import ./words { Coins, signed }
 
@@ -51,7 +51,7 @@ const columns = [1, 2, 3, 4, 5, 7, 8, 9, 10, 11, 12, 13, 15]
 
 view Key(bell: Pitch) {
   live is_owned = saved.bells.has(bell)
-  live is_marked = stage.wedding_bells.any(it => it == bell)
+  live is_marked = wedding_advice.marked_bells.any(it => it == bell)
   live column = columns[if bell < 12 { bell } else { bell - 12 }]
   live scale = 2.0 - F64(bell) * 0.042
 

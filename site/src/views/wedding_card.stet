@@ -1,11 +1,10 @@
 // The invitation or the booking that stands, with its terms and how its tune would go.
 import icons { Icon }
 import ../rules/pitch { note_name }
-import ../rules/retuning { needs_of }
 import ../rules/wedding { Wedding }
 import ../state/saved
 import ../state/shop
-import ../state/stage
+import ../state/wedding_advice { Advice }
 import ./score { Score }
 import ./words { Coins, notes_text, shortfall_text }
 
@@ -13,21 +12,18 @@ fn days_left_text(days: Int) -> Text {
   if days == 0 { "today!" } else { "in {days.with_noun("day", "days")}" }
 }
 
-fn lacking_text() -> Text {
-  lacking = if stage.wedding_progress() is some(so_far) {
-    needs_of(so_far, saved.tower)?.lacking else return "It can't be whole now"
-  } else {
-    // Only a save that was edited by hand can have such a wedding.
-    saved.retuning?.lacking(saved.tower) else return "It needs a larger building"
+fn advice_text(advice: Advice) -> Text {
+  match advice {
+    :hang(needs) if needs.lacking.is_empty() => "You have every bell for it"
+    :hang(needs) => "Lacks {needs.lacking.map(bell => note_name(bell)).join(" ")}"
+    :too_late => "It can't be whole now"
+    :needs_larger_building => "It needs a larger building"
   }
-
-  names = lacking.map(bell => note_name(bell))
-  if names.is_empty() { "You have every bell for it" } else { "Lacks {names.join(" ")}" }
 }
 
 pub view WeddingCard(wedding: Wedding) {
   live person = saved.people[wedding.person]
-  live ringing = stage.wedding_tune(wedding, saved.bells)
+  live ringing = wedding_advice.tune_on(wedding, saved.bells)
 
   <section class="wedding-card" aria-label="Grand wedding" tabindex="-1">
     <div class="terms">
@@ -44,7 +40,9 @@ pub view WeddingCard(wedding: Wedding) {
     <div class="tune">
       <p class="readiness">"{@person.tune_title()} " <span>{notes_text(@ringing)}</span></p>
       <Score ringing={@ringing}/>
-      <p class="lacks"><Icon name={icons.heart}/>{lacking_text()}</p>
+      <p class="lacks">
+        <Icon name={icons.heart}/>{wedding_advice.advice.map(advice_text) else ""}
+      </p>
     </div>
     <Reply town_seed={saved.town_seed} wedding={wedding}/>
   </section>

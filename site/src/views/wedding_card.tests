@@ -239,6 +239,11 @@ test "a wedding whose key needs a bell that doesn't exist can't be whole, even b
   expect score_in(tab, ".sky-score").starts_with("o.") and advice(tab) == cant_be_whole
 }
 
+test "a wedding that the building could never ring, in a save edited by hand, has no bell marked" {
+  tab = open_save(Save { ..booked_day(35), streets_known: 9 }.text())
+  expect advice(tab) == "It needs a larger building"
+}
+
 test "a bell whose last note has rung isn't lacking, though it's still marked" {
   tab = open_save(wedding_day(4, [21, 23]))
   tab.press("1")
