@@ -1,5 +1,6 @@
 // The cheapest way to make a tune whole, by adding bells to those that are hung.
 import ./building { Building }
+import ./key_bells { missing_bells, part_is_lighter }
 import ./pitch { BronzePitch, bicycle_bell, weight }
 import ./ringer { Shift }
 import ./tower { Tower, coins_per_pound }
@@ -23,22 +24,6 @@ pub spec fn Fix.completes(self, notes: [Note], tower: Tower) -> Bool {
 pub fn Fix.cost(self, present: Building) -> Int {
   coins_per_pound * @bells.sum(weight)
     + Building.all.sum(it => if Int(present) < Int(it) <= Int(@building) { it.price } else { 0 })
-}
-
-pub fn missing_bells(notes: [Note], tower: Tower, shift: Shift) -> List<BronzePitch> {
-  claim result.all_distinct(it => it)
-  claim every bell: BronzePitch {
-    result.has(bell) == (not tower.owns(bell) and any note in notes { note.pitch + shift == bell })
-  }
-
-  var bells = List<BronzePitch>()
-  for bell in 0..bicycle_bell {
-    invariant bells.all_distinct(it => it) and bells.all(it => it < bell)
-
-    if not tower.owns(bell) and notes.any(note => note.pitch + shift == bell) { bells.push(bell) }
-  }
-
-  bells
 }
 
 // This is none if the key takes a note off the end of the bells.
@@ -102,13 +87,4 @@ pub fn cheapest_fix(notes: [Note], tower: Tower) -> Fix {
   }
 
   best
-}
-
-pub proof fn part_is_lighter(part: [BronzePitch], whole: [BronzePitch]) {
-  require part.all_distinct(it => it) and every bell in part { whole.has(bell) }
-  claim part.size <= whole.size and part.sum(weight) <= whole.sum(weight)
-
-  if part.first() is some(bell) and whole.find(bell) is some(at) {
-    part_is_lighter(part[1..], whole.without(at))
-  }
 }

@@ -1,7 +1,7 @@
 // How to make a tune whole in the present building, by recasting other bells if need be.
 import ./building { Building }
 import ./fees { is_whole }
-import ./fix { missing_bells, part_is_lighter }
+import ./key_bells { bronze_bells, missing_bells, part_is_lighter }
 import ./pitch { BronzePitch, bicycle_bell, weight }
 import ./ringer { Ringing, Shift, covered, rehearse }
 import ./tower { Tower }
@@ -61,7 +61,7 @@ fn retuning_in_key(notes: [Note], tower: Tower, shift: Shift) -> Retuning? {
 
   building = tower.building
   if not notes.all(note => building.deepest <= note.pitch + shift <= bicycle_bell) { return none }
-  needed = Retuning { shift, bells: missing_bells(notes, Tower(), shift) }
+  needed = Retuning { shift, bells: bronze_bells(notes, shift) }
   prove every note in notes {
     if BronzePitch.of(note.pitch + shift) is some(bell) { needed.bells.has(bell) }
   }
@@ -158,7 +158,7 @@ pub fn needs_of(so_far: Ringing, tower: Tower) -> Needs? {
   if not is_whole(so_far.strokes) { return none }
   if not notes.all(note => 0 <= note.pitch + shift <= bicycle_bell) { return none }
   Needs {
-    bells: missing_bells(notes, Tower(), shift),
+    bells: bronze_bells(notes, shift),
     lacking: missing_bells(notes[so_far.strokes.size..], tower, shift),
   }
 }
