@@ -31,7 +31,7 @@ claim never uses speaker.play_stroke except [ropes.pull]
 
 // A rope is pulled only for a tune's own note, its replay, the winner's peal or a bell that's
 // picked.
-claim never uses ropes.pull except [stage.strike, stage.strike_again, stage.celebrate, shop.select]
+claim never uses ropes.pull except [stage.strike, stage.strike_again, stage.ring_peal, shop.select]
 
 // Every request and practice is rung in a key from one of these two, which claim that it's the
 // ringer's.

@@ -66,8 +66,8 @@ pub fn order(tab: BrowserTab, key: Str, job: Str) {
   tab.click(css("#order"))
 }
 
-// Begins a practice, and closes the tune book again.
-pub fn practice(tab: BrowserTab, title: Str) {
+// It closes the tune book again.
+pub fn start_practice(tab: BrowserTab, title: Str) {
   for button in ["Tune book", "Practice {title}", "Close"] { tab.click(button) }
 }
 

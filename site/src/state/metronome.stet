@@ -1,10 +1,20 @@
 // Waits out each note of a tune by the clock, and stills the picture if that's holding notes up.
 import ../rules/beat { Beat }
+import ../rules/tune { Tune }
 
 // A note that's later than this can be heard to stumble.
 const audible_lateness = 20ms
 
 var was_late = false
+
+// Calls `strike` at the start of each note, and returns once the last has had its time.
+pub fn beat_out(tune: Tune, strike: fn()) {
+  var beat = Beat()
+  for note in tune.notes {
+    strike()
+    await hold(edit beat, tune.dance.tick * note.ticks)
+  }
+}
 
 // Call this as soon as a note of this length has been struck.
 pub fn hold(edit beat: Beat, length: Duration) {

@@ -1,61 +1,103 @@
-// The tune that's being rung, or that was rung last.
+// What this tab is ringing: a request, a practice, a replay or the winner's peal.
+//
+// One thing rings at a time. A request is rung to its end, and anything else is cut short by
+// whatever begins next.
 import ../rules/beat { Beat }
-import ../rules/game { Performance }
-import ../rules/pitch { Bells, is_natural }
+import ../rules/pitch { is_natural }
 import ../rules/replay { Replay, repeated }
 import ../rules/requests { Request }
 import ../rules/ringer { Ringing }
-import ../rules/town { Person, PersonId }
-import ./earnings { Payment }
+import ../rules/town { Person }
+import ./earnings
 import ./metronome
+import ./recital { Recital, Status }
 import ./ropes
 import ./saved
 
-pub type Outcome =
-  | ringing
-  | paid(Payment)
-  | overtaken
-  | practiced
-  | replaying(Replay)
-  | replayed(original: Ringing)
-
-pub data Recital { person: Person, ringing: Ringing, outcome: Outcome = :ringing }
-
-// How the tune will have gone, if the bells stay as they are.
-pub fn Recital.finished_on(self, bells: Bells) -> Ringing {
-  if @outcome is :replaying(again) { again.finished_on(bells) } else { @ringing.finished_on(bells) }
-}
-
-// The request or the practice that can be heard again, which is none while a tune is ringing.
-pub fn Recital.replayable(self) -> Ringing? {
-  match @outcome {
-    :ringing | :replaying(_) => none
-    :paid(_) | :overtaken | :practiced => @ringing
-    :replayed(original) => original
-  }
-}
-
+// The tune that's being rung, or that was rung last.
 pub var recital: Recital? = none
 
-// The request that was taken last, as it was before its first note.
-var taken: Performance? = none
+// The peal has no recital. And a request whose fee stops with an error is over, though its recital
+// never gets to say so.
+live now_ringing: Recital? = if perform.running or ring_unpaid.running { @recital } else { none }
 
-// How this person's tune has gone so far, if it's being rung now as a request or a practice.
-pub fn progress_of(id: PersonId) -> Ringing? {
-  current = try @recital
-  if current.person.id != id or current.outcome != :ringing { return none }
-  current.ringing
+pub live is_ringing_tune = @now_ringing is not none
+pub live is_pealing = ring_unpaid.running and @recital is none
+
+// How one of today's requests has gone so far, if it's being rung. Another tab may have ended the
+// day in the middle of the tune, and if the same person has asked again, that's a new request.
+pub fn progress_of(request: Request) -> Ringing? {
+  current = try @now_ringing
+  :performing(begun) = current.status else return none
+  if begun.request == request and saved.game.is_day_of(begun) { current.ringing } else { none }
 }
 
-// The same for one of today's requests. Another tab may have ended the day in the middle of the
-// tune, and if the same person has asked again, that's a new request.
-pub fn progress_of_request(request: Request) -> Ringing? {
-  begun = try @taken
-  if not perform.running or begun.request != request or not saved.game.is_day_of(begun) {
-    return none
-  }
+pub action perform(request: Request) {
+  skip if running
 
-  progress_of(request.person)
+  ring_unpaid.stop()
+  begun = saved.begin(request)
+  person = saved.people[request.person]
+  ringing = await ring_through(person, begun.ringing, :performing(begun))
+  payment = earnings.collect(begun.rung_as(ringing))
+  status: Status = if payment is some(paid) { :paid(paid) } else { :overtaken }
+  @recital = Recital { person, ringing, status }
+  if saved.game.won_on == begun.day { ring_unpaid(:peal) }
+}
+
+pub fn practice(person: Person) {
+  if not perform.running { ring_unpaid(:practice(person)) }
+}
+
+pub fn replay() {
+  // A replay changes nothing in the saved game.
+  claim never uses Storage.set
+  claim never uses saved.make_move
+
+  last = @recital else return
+  if last.replayable() is some(original) { ring_unpaid(:replay(last.person, original)) }
+}
+
+type Unpaid = practice(Person) | replay(Person, Ringing) | peal
+
+action ring_unpaid(piece: Unpaid) {
+  restart if running
+
+  match piece {
+    :practice(person) => await ring_practice(person)
+    :replay(person, original) => await ring_replay(person, original)
+    :peal => await ring_peal()
+  }
+}
+
+// Nothing carries over into a new town, whichever tab moved there, or past a save that can't be
+// read.
+task clear_stage {
+  restart on saved.town_seed, saved.is_unreadable
+
+  perform.stop()
+  ring_unpaid.stop()
+  @recital = none
+}
+
+fn ring_practice(person: Person) {
+  ringing = await ring_through(person, saved.begin_practice(person), :practicing)
+  @recital = Recital { person, ringing, status: :practiced }
+}
+
+// Rings each note in its time. Requests and practice both come through here.
+fn ring_through(person: Person, take ringing: Ringing, status: Status) -> Ringing {
+  proved require ringing.notes == person.tune.notes and ringing.strokes.is_empty()
+  claim never uses ropes.pull except [strike]
+  claim never uses Ringing.ring_next except [strike]
+  claim result.is_over() and result.notes == ringing.notes and result.shift == ringing.shift
+
+  await metronome.beat_out(person.tune, () => {
+    strike(edit ringing, is_paid: status is :performing(_))
+    @recital = Recital { person, ringing, status }
+  })
+
+  ringing
 }
 
 // Rings the next note, on the bells that are there at this moment.
@@ -71,55 +113,16 @@ fn strike(edit ringing: Ringing, is_paid: Bool) {
   if ringing.ring_next(saved.bells) is some(bell) { ropes.pull(bell, is_paid: is_paid) }
 }
 
-// Rings each note in its time. Requests and practice both come through here.
-fn ring_through(person: Person, take ringing: Ringing, is_paid: Bool) -> Ringing {
-  proved require ringing.notes == person.tune.notes and ringing.strokes.is_empty()
-  claim never uses ropes.pull except [strike]
-  claim never uses Ringing.ring_next except [strike]
-  claim result.is_over() and result.notes == ringing.notes and result.shift == ringing.shift
+fn ring_replay(person: Person, original: Ringing) {
+  claim never uses ropes.pull except [strike_again]
 
-  var beat = Beat()
-  for note in person.tune.notes {
-    strike(edit ringing, is_paid)
-    @recital = Recital { person, ringing }
-    await metronome.hold(edit beat, person.tune.dance.tick * note.ticks)
-  }
+  var again = Replay(original)
+  await metronome.beat_out(person.tune, () => {
+    strike_again(edit again)
+    @recital = Recital { person, ringing: again.so_far, status: :replaying(again) }
+  })
 
-  ringing
-}
-
-live next_pitch = @recital?.ringing.next_pitch()
-
-// A bell's first stroke would be late, if its sound weren't worked out during the note before.
-task prepare_next_bell {
-  restart on @next_pitch
-
-  if @next_pitch is some(pitch) { ropes.prepare(pitch) }
-}
-
-pub action perform(request: Request) {
-  skip if running
-
-  practice.stop()
-  replay.stop()
-  celebrate.stop()
-  begun = saved.begin(request)
-  person = saved.people[request.person]
-  @taken = begun
-  ringing = await ring_through(person, begun.ringing, is_paid: true)
-  payment = earnings.collect(begun.rung_as(ringing))
-  outcome: Outcome = if payment is some(paid) { :paid(paid) } else { :overtaken }
-  @recital = Recital { person, ringing, outcome }
-  if saved.game.won_on == begun.day { celebrate() }
-}
-
-pub action practice(person: Person) {
-  restart if running
-
-  replay.stop()
-  celebrate.stop()
-  ringing = await ring_through(person, saved.begin_practice(person), is_paid: false)
-  @recital = Recital { person, ringing, outcome: :practiced }
+  @recital = Recital { person, ringing: again.so_far, status: :replayed(original) }
 }
 
 // Rings a replay's next note, if it rang before and its bell is still there.
@@ -134,30 +137,8 @@ fn strike_again(edit again: Replay) {
   if again.ring_next(saved.bells) is some(bell) { ropes.pull(bell) }
 }
 
-pub action replay() {
-  skip if running
-
-  // A replay changes nothing in the saved game.
-  claim never uses Storage.set
-  claim never uses saved.make_move
-  claim never uses ropes.pull except [strike_again]
-
-  last = @recital else return
-  person = last.person
-  var again = Replay(last.replayable() else return), beat = Beat()
-  for note in person.tune.notes {
-    strike_again(edit again)
-    @recital = Recital { person, ringing: again.so_far, outcome: :replaying(again) }
-    await metronome.hold(edit beat, person.tune.dance.tick * note.ticks)
-  }
-
-  @recital = Recital { person, ringing: again.so_far, outcome: :replayed(again.original) }
-}
-
 // Clears the sky for the good news, and rings down the scale as a church does for a festival.
-action celebrate() {
-  skip if running
-
+fn ring_peal() {
   @recital = none
   var beat = Beat()
   for _ in 0..3 {
@@ -169,17 +150,11 @@ action celebrate() {
   }
 }
 
-pub live is_ringing_tune = perform.running or practice.running or replay.running
-pub live is_pealing = celebrate.running
+live next_pitch = @recital?.ringing.next_pitch()
 
-// Nothing carries over into a new town, whichever tab moved there, or past a save that can't be
-// read.
-task clear_stage {
-  restart on saved.town_seed, saved.is_unreadable
+// A bell's first stroke would be late, if its sound weren't worked out during the note before.
+task prepare_next_bell {
+  restart on @next_pitch
 
-  perform.stop()
-  practice.stop()
-  replay.stop()
-  celebrate.stop()
-  @recital = none
+  if @next_pitch is some(pitch) { ropes.prepare(pitch) }
 }

@@ -1,7 +1,7 @@
 import test_tabs { BrowserTab, css, open_tab, wait }
 import ../helpers {
   SilentSpeaker, bells_heard, choose_job, open_game, open_ottos_day, open_save, polka_bells,
-  practice, saved_text, score_in, text_of, wait_until_clicks_count,
+  saved_text, score_in, start_practice, text_of, wait_until_clicks_count,
 }
 import ../rules/saves { Save, booked_day, everyone_but }
 import ../rules/pitch { BronzePitch }
@@ -38,7 +38,7 @@ fn begin_peal() -> BrowserTab {
 test "a practice cuts the peal short, and the fireworks stay" {
   set_time_limit(120s)
   tab = begin_peal()
-  practice(tab, "Olive's Rhyme")
+  start_practice(tab, "Olive's Rhyme")
   wait(7s)
   expect bells_heard()[21..] == bells_heard()[..20]
   expect tab.count(css(".burst")) == 6 and text_of(tab, "#coins") == "95"
@@ -54,7 +54,7 @@ test "Keep ringing doesn't wait for the peal, if it's turned on again" {
 test "Keep ringing waits for a practice" {
   tab = open_game(hung: [22])
   tab.click("Keep ringing")
-  practice(tab, "Juno's Polka")
+  start_practice(tab, "Juno's Polka")
   wait(7s)
   expect bells_heard() == polka_bells
   wait(500ms)

@@ -12,7 +12,7 @@ pub type Advice = hang(Needs) | too_late | needs_larger_building
 
 // How the wedding has gone so far, if this tab is ringing it.
 live progress: Ringing? = if saved.game.todays_wedding() is some(grand) {
-  stage.progress_of_request(grand.request())
+  stage.progress_of(grand.request())
 } else {
   none
 }

@@ -34,7 +34,7 @@ pub view RequestBoard() {
 
 view RequestCard(rehearsed: Offer) {
   // Once a request has begun, its key is settled, and so are the notes that have gone by.
-  live progress = stage.progress_of_request(rehearsed.request)
+  live progress = stage.progress_of(rehearsed.request)
   live offer = if @progress is some(so_far) {
     offer_for(saved.game, rehearsed.request, rehearsed.person, so_far.finished_on(saved.bells))
   } else {

@@ -1,7 +1,7 @@
 import test_tabs { BrowserTab, css, open_tab, role, wait }
 import ../helpers {
   SilentSpeaker, bells_heard, choose_job, open_game, open_ottos_day, open_ottos_invitation, order,
-  practice, score_in, text_of, wait_for_day, wait_for_note,
+  score_in, start_practice, text_of, wait_for_day, wait_for_note,
 }
 import ../sound/speaker { Speaker }
 
@@ -213,7 +213,7 @@ test "being paid for another request loses the pledge, even if the wedding would
 test "neither practice nor a reload in mid-tune ends a booking, and two tabs are paid for it once" {
   set_time_limit(120s)
   first = open_ottos_day([21, 23])
-  practice(first, "Otto's Rhyme")
+  start_practice(first, "Otto's Rhyme")
   wait(7s)
   first.click("Ring Otto's Rhyme for 900 coins")
   wait(3s)

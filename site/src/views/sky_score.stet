@@ -3,8 +3,9 @@ import icons { Icon }
 import ../rules/pitch { letter }
 import ../rules/town { population }
 import ../state/earnings { Payment }
+import ../state/recital { Recital }
 import ../state/saved
-import ../state/stage { Recital }
+import ../state/stage
 import ./score { Score }
 import ./words { notes_text, pounds }
 
@@ -20,8 +21,8 @@ expect key_text(7, 15) == "up 15 semitones, from G to B♭"
 expect key_text(0, -1) == "down 1 semitone, from C to B"
 
 fn outcome_text(recital: Recital) -> Text {
-  match recital.outcome {
-    :ringing | :replaying(_) => ""
+  match recital.status {
+    :performing(_) | :practicing | :replaying(_) => ""
     :paid(Payment { coins, is_first_whole, .. }) => {
       earned = "{notes_text(recital.ringing)} rang, for {coins.with_noun("coin", "coins")}."
       if is_first_whole { "{earned} {recital.person.name} lights a lamp for you!" } else { earned }
@@ -36,7 +37,7 @@ pub view SkyScore() {
   <div class="sky-score">
     if stage.recital is some(recital) { <NowRinging recital={recital}/> } else { <Welcome/> }
     <p class="outcome" role="status">{stage.recital.map(outcome_text) else ""}</p>
-    if stage.recital?.outcome is some(:paid(payment)) and payment.wedding_news is some(news) {
+    if stage.recital?.status is some(:paid(payment)) and payment.wedding_news is some(news) {
       <p class="news">{news}</p>
     }
   </div>

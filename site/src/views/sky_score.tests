@@ -1,7 +1,7 @@
 import test_tabs { BrowserTab, css, open_blank_tab, open_tab, wait }
 import ../helpers {
-  SilentSpeaker, bells_heard, open_game, open_ottos_day, order, polka_bells, practice, saved_text,
-  score_in, text_of, wait_for_note, wait_until_clicks_count,
+  SilentSpeaker, bells_heard, open_game, open_ottos_day, order, polka_bells, saved_text, score_in,
+  start_practice, text_of, wait_for_note, wait_until_clicks_count,
 }
 import ../rules/saves { everyone_but }
 import ../sound/speaker { Speaker }
@@ -82,7 +82,7 @@ test "a bell that's been cast since fills no gap in a replay, until the tune is 
   expect hear_again(tab) == polka_bells and score_in(tab, ".sky-score") == polka_score
   expect text_of(tab, ".outcome") == "13 of 20 notes rang. It was only a replay."
 
-  practice(tab, "Juno's Polka")
+  start_practice(tab, "Juno's Polka")
   wait(7s)
   expect text_of(tab, ".outcome") == "20 of 20 notes rang. It was only practice."
   expect hear_again(tab).size == 20
@@ -101,7 +101,7 @@ test "a replay stays in its key, though the ringer would now choose another" {
   expect hear_again(tab) == rung and rung[..2] == [24, 22]
   expect tab.has_text(css(".key"), "up 19 semitones")
 
-  practice(tab, "Olive's Rhyme")
+  start_practice(tab, "Olive's Rhyme")
   expect tab.has_text(css(".key"), "up 17 semitones")
 }
 
@@ -227,7 +227,7 @@ test "whatever another tab does to the bells in mid-replay, the sky shows how it
 test "a replay on a booked wedding's day leaves the booking and the requests alone" {
   set_time_limit(120s)
   tab = open_ottos_day([21, 23])
-  practice(tab, "Otto's Rhyme")
+  start_practice(tab, "Otto's Rhyme")
   wait(7s)
   before = (text_of(tab, ".requests, .wedding-card"), saved_text(tab))
   tab.press("r")

@@ -73,7 +73,7 @@ pub view TuneBook(on.close, on.key: KeyEvent) {
 
 view Cell(entry: Entry, field: Str) {
   live person = saved.people[entry.id]
-  live progress = stage.progress_of(entry.id)
+  live progress = stage.recital?.progress_of(entry.id)
 
   match field {
     "title" => <span class="tune-title">{entry.title}</span>
