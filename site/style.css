@@ -54,7 +54,7 @@ h2, h3 { font-family: var(--font-heading); letter-spacing: 0; }
 .still :is(.wall, .roof, .window, .stone, .door) { transition: none !important; }
 
 /* For a second after a day ends, a button that spends coins takes no clicks. */
-.settling { opacity: 0.5; }
+.dimmed { opacity: 0.5; }
 
 .coins { display: inline-flex; align-items: center; gap: 3px; font-variant-numeric: tabular-nums; }
 

@@ -7,6 +7,7 @@ import widgets/tooltips
 import ./rules/game { Game }
 import ./scene/scene { Scene }
 import ./sound/speaker { BrowserSpeaker, Speaker }
+import ./state/click_guard
 import ./state/keep_ringing
 import ./state/metronome
 import ./state/ropes
@@ -63,9 +64,9 @@ claim never uses Storage.set except [
 claim never uses saved.make_move except [saved.order, saved.build, saved.book, saved.settle]
 
 // Nothing is bought by a click that may have been aimed at yesterday's page.
-claim before saved.order(_) { shop.is_aimed returned true }
-claim before saved.build(_) { shop.is_aimed returned true }
-claim before saved.book(_, _) { shop.is_aimed returned true }
+claim before saved.order(_) { click_guard.admit returned true }
+claim before saved.build(_) { click_guard.admit returned true }
+claim before saved.book(_, _) { click_guard.admit returned true }
 
 var overlay: Overlay? = none
 var listener = shortcuts.Listener()
@@ -100,7 +101,7 @@ view Page() {
     class="game dark"
     class.with-wedding={saved.wedding is not none}
     class.still={metronome.still_picture.running}
-    on.pointerdown={shop.begin_press(event)}
+    on.pointerdown={click_guard.begin_press(event)}
     on.keydown={hear_key(event, commands)}
   >
     if saved.is_unreadable {

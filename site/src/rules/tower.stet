@@ -166,7 +166,8 @@ pub fn Tower.work(edit self, quote: Quote) {
   @lost += quote.lost
 }
 
-// The caller names the building, so that a second click can't buy the one after it.
+// The caller names the building, so that a tab that's out of date can't buy one that it didn't
+// show.
 pub fn Tower.move_to(edit self, building: Building) {
   claim succeeds == ((old @building).next() == building)
   claim if fails { identical(self, old self) }

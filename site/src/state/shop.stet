@@ -7,6 +7,7 @@ import ../rules/streets { Street }
 import ../rules/tower { Quote }
 import ../rules/town { people_per_street }
 import ../rules/wedding { Wedding }
+import ./click_guard
 import ./ropes
 import ./saved
 
@@ -21,37 +22,6 @@ pub fn select(bell: Pitch) {
   ropes.pull(bell)
 }
 
-// A day's ending can move the buttons under the pointer, and the player needs this long to see it.
-const time_to_settle = 1s
-
-var settled_day = saved.game.day
-pub live is_settling = @settled_day != saved.game.day
-
-// These are on the clock of events and frames. A busy page may hear of a press long after it began.
-var settled_at = 0.0
-var pressed_at: F64? = none
-
-pub fn begin_press(press: PointerEvent) { @pressed_at = press.time_stamp }
-
-// The time counts from when the new day is drawn, which may be late on a slow device.
-task settle {
-  run while @is_settling
-  restart on saved.game.day
-
-  if Window.is_visible() { _ = await Window.next_frame() }
-  await sleep(time_to_settle)
-  @settled_at = window.performance.now()
-  @settled_day = saved.game.day
-}
-
-// Whether the player can have seen what they pressed. A key's click has a count of 0, and goes to
-// the button that has the focus, wherever that has moved to.
-pub fn is_aimed(click: PointerEvent) -> Bool {
-  // A screen reader may send a click with no press before it.
-  began = @pressed_at.take() else click.time_stamp
-  click.click_count == 0 or not @is_settling and began >= @settled_at
-}
-
 // The buttons are disabled for anything that would be refused, so a refusal means that this tab
 // hadn't yet heard of a change in another.
 fn explain_refusal() {
@@ -59,7 +29,7 @@ fn explain_refusal() {
 }
 
 pub fn order(quote: Quote, click: PointerEvent) {
-  if not is_aimed(click) { return }
+  if not click_guard.admit(click) { return }
   known_before = saved.game.streets_known
   saved.order(quote) catch _ { return explain_refusal() }
   if quote.job.new_bell() is some(bell) { select(bell) }
@@ -73,15 +43,18 @@ pub fn order(quote: Quote, click: PointerEvent) {
   }
 }
 
+const double_click_time = 600ms
+
 pub fn build(building: Building, click: PointerEvent) {
-  if not is_aimed(click) { return }
+  if not click_guard.admit(click) { return }
   saved.build(building) catch _ { explain_refusal() }
 
-  // The pause keeps a double click from buying the next building too.
-  await sleep(600ms)
+  // The button now offers the next building, which a double click's second half would buy. But a
+  // button takes no presses until its handler has finished, so this outlasts that click.
+  await sleep(double_click_time)
 }
 
 pub fn book(seed: Int, shown: Wedding, click: PointerEvent) {
-  if not is_aimed(click) { return }
+  if not click_guard.admit(click) { return }
   saved.book(seed, shown) catch _ { explain_refusal() }
 }

@@ -8,6 +8,7 @@ import ../rules/pitch { BronzePitch, Pitch, note_name, weight }
 import ../rules/streets { Street, reach, takings }
 import ../rules/tower { Job, Quote, coins_per_pound }
 import ../rules/wedding { Wedding }
+import ../state/click_guard
 import ../state/saved
 import ../state/shop
 import ../state/wedding_advice
@@ -124,7 +125,7 @@ view Bill(quote: Quote) {
   <button
     id="order"
     class="primary"
-    class.settling={shop.is_settling}
+    class.dimmed={click_guard.is_up}
     disabled={@problem is not none}
     on.click={shop.order(quote, event)}
   >

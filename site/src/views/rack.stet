@@ -3,6 +3,7 @@ import icons { Icon }
 import ../rules/advice { gain }
 import ../rules/pitch { BronzePitch, Pitch, bicycle_bell, is_natural, note_name }
 import ../rules/streets { reach }
+import ../state/click_guard
 import ../state/saved
 import ../state/shop
 import ../state/wedding_advice
@@ -36,7 +37,7 @@ view Housing() {
       <button
         class="small"
         class.primary={saved.game.coins >= next.price}
-        class.settling={shop.is_settling}
+        class.dimmed={click_guard.is_up}
         disabled={saved.game.coins < next.price}
         on.click={await shop.build(next, event)}
       >

@@ -2,6 +2,7 @@
 import icons { Icon }
 import ../rules/pitch { note_name }
 import ../rules/wedding { Wedding }
+import ../state/click_guard
 import ../state/saved
 import ../state/shop
 import ../state/wedding_advice { Advice }
@@ -61,7 +62,7 @@ view Reply(town_seed: Int, wedding: Wedding) {
       <button
         id="book"
         class="primary"
-        class.settling={shop.is_settling}
+        class.dimmed={click_guard.is_up}
         disabled={@shortfall is not none}
         on.click={shop.book(town_seed, wedding, event)}
       >

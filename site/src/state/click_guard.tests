@@ -147,12 +147,12 @@ test "the buttons that spend coins are dimmed as a day ends, and not before or f
   tab = open_game(coins: 300, hung: [22])
   for button in ["B5", "Ring Olive's Rhyme for 60 coins"] { tab.click(button) }
   wait(6070ms)
-  expect text_of(tab, "#coins, .settling") == "300"
+  expect text_of(tab, "#coins, .dimmed") == "300"
   wait(510ms)
-  expect text_of(tab, ".settling")
+  expect text_of(tab, ".dimmed")
     == "Book for 100 coins | Build a handcart 200 coins | Cast B5 40 coins"
   wait(1s)
-  expect text_of(tab, "#coins, .settling") == "360"
+  expect text_of(tab, "#coins, .dimmed") == "360"
 }
 
 test "a request can be rung as soon as a day has ended" {
