@@ -43,10 +43,10 @@ table dances_for(scale_size: Int) -> List<Dance> {
 }
 
 // A place for a note. One that falls on a strong beat has a chord that it should belong to.
-data Beat { ticks: Int, chord: Chord? }
+data Place { ticks: Int, chord: Chord? }
 
-fn bar(rhythm: [Int], chord: Chord) -> List<Beat> {
-  List.filled_by(rhythm.size, i => Beat {
+fn bar(rhythm: [Int], chord: Chord) -> List<Place> {
+  List.filled_by(rhythm.size, i => Place {
     ticks: rhythm[i],
     chord: if i == 0 { chord } else { none },
   })
@@ -61,9 +61,9 @@ table leap_appeal(semitones: Int) -> F64 {
   else   => 0.02
 }
 
-fn next_tone(edit rng: Rng, scale: Scale, from: Int, beat: Beat, used: [Int]) -> Int {
+fn next_tone(edit rng: Rng, scale: Scale, from: Int, place: Place, used: [Int]) -> Int {
   appeals = scale.map(tone => {
-    harmony = if beat.chord is some(chord) and not chord.has(tone) { 0.02 } else { 1.0 }
+    harmony = if place.chord is some(chord) and not chord.has(tone) { 0.02 } else { 1.0 }
     novelty = if used.has(tone) { 1.0 } else { 3.0 }
     leap_appeal((tone - from).abs()) * harmony * novelty
   })
@@ -71,16 +71,16 @@ fn next_tone(edit rng: Rng, scale: Scale, from: Int, beat: Beat, used: [Int]) ->
   scale[rng.weighted(appeals) else panic("every tone has some appeal")]
 }
 
-// Wanders on from the last of `tones`, and adds one for each beat.
-fn wander(edit rng: Rng, scale: Scale, take tones: List<Int>, beats: [Beat]) -> List<Int> {
-  for beat in beats {
-    tones.push(next_tone(edit rng, scale, tones[tones.size - 1], beat, tones))
+// Wanders on from the last of `tones`, and adds one for each place.
+fn wander(edit rng: Rng, scale: Scale, take tones: List<Int>, places: [Place]) -> List<Int> {
+  for place in places {
+    tones.push(next_tone(edit rng, scale, tones[tones.size - 1], place, tones))
   }
 
   tones
 }
 
-data Draft { tones: List<Int>, beats: List<Beat> }
+data Draft { tones: List<Int>, places: List<Place> }
 
 fn draft(edit rng: Rng, scale: Scale, dance: Dance) -> Draft {
   [first, second] = rng.sample(rhythms(dance), 2) else panic("every dance has two rhythms")
@@ -94,7 +94,7 @@ fn draft(edit rng: Rng, scale: Scale, dance: Dance) -> Draft {
   before_keynote = (opening + closing[..closing.size - 1]).reversed()
   answer = wander(edit rng, scale, [0], before_keynote).reversed()
   question = wander(edit rng, scale, answer[..opening.size], asking)
-  Draft { tones: question + answer, beats: opening + asking + opening + closing }
+  Draft { tones: question + answer, places: opening + asking + opening + closing }
 }
 
 // A draft is worse for each note of the scale that it leaves out, for harping on one note, and for
@@ -122,7 +122,7 @@ pub fn compose(edit rng: Rng, scale: Scale) -> Tune {
   keynote = rng.between(-scale[0], bicycle_bell - scale[scale.size - 1])
   notes = List.filled_by(best.tones.size, i => Note {
     pitch: keynote + best.tones[i],
-    ticks: best.beats[i].ticks,
+    ticks: best.places[i].ticks,
   })
 
   Tune { notes, keynote, dance }

@@ -22,14 +22,14 @@ data Output { context: AudioContext, input: GainNode }
 
 // A browser allows sound only after a click or a key press, so this is made for the first stroke.
 var output: Output? = none
-var strokes = Map<Int, AudioBuffer>()
+var sounds = Map<Int, AudioBuffer>()
 
 // A bell's sound is worked out when it's first needed. This is none if the browser has no sound.
 fn output_for(bell: Pitch) -> Output? {
   if @output is none and window.supports("AudioContext") { @output = open_output() }
   context = (try @output).context
-  if not @strokes.has(bell) {
-    @strokes[bell] = buffer_of(context, [timbre.stroke(bell, context.sample_rate)])
+  if not @sounds.has(bell) {
+    @sounds[bell] = buffer_of(context, [timbre.stroke(bell, context.sample_rate)])
   }
 
   @output
@@ -37,7 +37,7 @@ fn output_for(bell: Pitch) -> Output? {
 
 fn play_stroke(bell: Pitch) {
   Output { context, input } = output_for(bell) else return
-  source = AudioBufferSourceNode(context, buffer: @strokes.get(bell))
+  source = AudioBufferSourceNode(context, buffer: @sounds.get(bell))
   source.connect(input)
   start_when_audible(context, source)
 }
