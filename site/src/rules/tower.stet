@@ -87,9 +87,6 @@ pub fn Tower.quote(self, job: Job) -> Quote {
   // Nobody is sold bronze that the job doesn't need.
   claim result.bought == 0 or result.yard_after == 0
 
-  // The furnace takes nothing from a new casting, and at most a quarter of an old bell.
-  claim 4 * result.lost <= (job.old_bell().map(weight) else 0)
-
   // It's for this job, and every pound that goes in is poured, spare or lost.
   claim result.job == job
   claim @yard + result.bought - result.lost - result.yard_after == match job {
@@ -98,7 +95,8 @@ pub fn Tower.quote(self, job: Job) -> Quote {
     :recast(from, to) => weight(to) - weight(from)
   }
 
-  // The help promises a fifth and a tenth, each rounded up to a whole pound.
+  // A new casting loses nothing. The help promises a fifth and a tenth, each rounded up to a whole
+  // pound.
   claim match job {
     :cast(_) => result.lost == 0
     :melt(from) => 0 <= 5 * result.lost - weight(from) < 5

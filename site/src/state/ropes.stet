@@ -23,7 +23,7 @@ pub fn prepare(bell: Pitch) {
 }
 
 pub fn pull(bell: Pitch, is_paid: Bool = false) {
-  claim before Speaker.play(sounded) { last saved.owns(sounded) returned true }
+  // Only a bell that's owned sounds. This names the saved tower, so it doesn't trust `saved.owns`.
   claim before Speaker.play(sounded) {
     sounded == bell and (bell == bicycle_bell or saved.game.tower.hung.has(bell))
   }
