@@ -45,13 +45,10 @@ h2, h3 { font-family: var(--font-heading); letter-spacing: 0; }
 /* On the right, a toast would cover the foundry's button. */
 .toasts { --toasts-inset: auto auto 1rem 1rem; }
 
-/* On a device that can't keep time and animate too, these go straight to how they end. Naming
-   them is much quicker than restyling every shape, in the middle of a tune. */
-.still :is(.struck, .bronze, .tin, .ripple, .tugging, .building, .coin, .dancer, .sails, .glow, .burst, .heard) {
-  animation-duration: 0s !important;
-}
-
-.still :is(.wall, .roof, .window, .stone, .door) { transition: none !important; }
+/* On a device that can't keep time and animate too, .game has the class .still. Each sheet that
+   moves part of the picture has a rule for that beside its animations, which sends them straight to
+   how they end. Those rules name their classes, which is much quicker than restyling every shape in
+   the middle of a tune. */
 
 /* For a second after a day ends, a button that spends coins takes no clicks. */
 .dimmed { opacity: 0.5; }

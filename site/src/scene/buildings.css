@@ -39,6 +39,11 @@
 @keyframes tug { 30% { translate: 0 5px; } }
 @keyframes spread { from { opacity: 0.5; scale: 0.03; } }
 
+/* Whatever moves here has to be stilled on a slow device too, as style.css explains. */
+:global(.still) .building,
+:global(.still) .tugging,
+:global(.still) .ripple { animation-duration: 0s !important; }
+
 @media (prefers-reduced-motion: reduce) {
   .building, .tugging, .ripple { animation: none; }
 }

@@ -44,6 +44,18 @@ text { fill: #dcd8f2; font-size: 10.5px; text-anchor: middle; }
   to { translate: -8px -22px; }
 }
 
+/* Whatever moves here has to be stilled on a slow device too, as style.css explains. */
+:global(.still) .sails,
+:global(.still) .glow,
+:global(.still) .coin,
+:global(.still) .dancer { animation-duration: 0s !important; }
+
+:global(.still) .wall,
+:global(.still) .roof,
+:global(.still) .window,
+:global(.still) .stone,
+:global(.still) .door { transition: none !important; }
+
 @media (prefers-reduced-motion: reduce) {
   .sails, .coin, .dancer { animation: none; }
 }

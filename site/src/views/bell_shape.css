@@ -22,6 +22,11 @@
   from { fill: #fffbe6; }
 }
 
+/* Whatever moves here has to be stilled on a slow device too, as style.css explains. */
+:global(.still) .struck,
+:global(.still) .bronze,
+:global(.still) .tin { animation-duration: 0s !important; }
+
 @media (prefers-reduced-motion: reduce) {
   .struck { animation: none; }
 }

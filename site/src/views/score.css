@@ -22,3 +22,6 @@
 @keyframes miss {
   from { stroke: #fff; stroke-width: 2.5; }
 }
+
+/* Whatever moves here has to be stilled on a slow device too, as style.css explains. */
+:global(.still) .heard { animation-duration: 0s !important; }
