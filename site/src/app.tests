@@ -1,6 +1,7 @@
 import test_tabs { BrowserTab, css, open_tab, role, wait }
 import ./helpers {
   choose_job, open_game, open_ottos_day, open_ottos_invitation, open_save, text_of,
+  wait_until_clicks_count,
 }
 import ./rules/saves { Save, booked_day, for_market, for_wedding }
 
@@ -10,6 +11,31 @@ test "a first visit has three requests and a few coins" {
   tab = open_tab("/")
   expect tab.count(css(".request")) == 3
   expect text_of(tab, "header dd") == "35 | 0 lb | 0 of 36"
+}
+
+test "the first few moves go as README.md shows them" {
+  set_time_limit(120s)
+  tab = open_save(
+    `{"seed":1,"requests":[{"person":1,"occasion":"market"},`
+      + `{"person":3,"occasion":"wedding"},{"person":0,"occasion":"market"}]}`
+  )
+  tab.click("Ring Olive's Rhyme for 20 coins")
+  wait(7s)
+  expect text_of(tab, "#coins, .outcome") == "55 | 10 of 20 notes rang, for 20 coins."
+
+  wait_until_clicks_count()
+  expect tab.is_visible("Ring Hugo's Polka for 18 coins")
+  tab.click("Cast B♭5 52 coins")
+  expect text_of(tab, "#coins") == "3"
+
+  tab.click("Ring Hugo's Polka for 34 coins")
+  wait(7s)
+  expect text_of(tab, "#coins, .outcome") == "37 | 17 of 22 notes rang, for 34 coins."
+
+  expect text_of(tab, ".request:first-child .covered") == "20 of 20 notes Whole at last!"
+  tab.click("Ring Olive's Rhyme for 100 coins")
+  wait(7s)
+  expect text_of(tab, "#coins, #delighted, .terms h2") == "137 | 1 of 36 | Juno's grand wedding"
 }
 
 test "a tune plays through the browser's own speaker" {
