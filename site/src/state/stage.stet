@@ -1,7 +1,4 @@
 // What this tab is ringing: a request, a practice, a replay or the winner's peal.
-//
-// One thing rings at a time. A request is rung to its end, and anything else is cut short by
-// whatever begins next.
 import ../rules/beat { Beat }
 import ../rules/pitch { is_natural }
 import ../rules/replay { Replay, repeated }
@@ -17,57 +14,25 @@ import ./saved
 // The tune that's being rung, or that was rung last.
 pub var recital: Recital? = none
 
-// The peal has no recital. And a request whose fee stops with an error is over, though its recital
-// never gets to say so.
-live now_ringing: Recital? = if perform.running or ring_unpaid.running { @recital } else { none }
-
-pub live is_ringing_tune = @now_ringing is not none
-pub live is_pealing = ring_unpaid.running and @recital is none
+pub live is_ringing_tune = perform.running or ring_practice.running or replay.running
+pub live is_pealing = ring_peal.running
 
 // How one of today's requests has gone so far, if it's being rung. Another tab may have ended the
 // day in the middle of the tune, and if the same person has asked again, that's a new request.
 pub fn progress_of(request: Request) -> Ringing? {
-  current = try @now_ringing
+  // If its fee stops with an error, a request is over though its recital never gets to say so.
+  if not perform.running { return none }
+  current = try @recital
   :performing(begun) = current.status else return none
   if begun.request == request and saved.game.is_day_of(begun) { current.ringing } else { none }
 }
 
-pub action perform(request: Request) {
-  skip if running
-
-  ring_unpaid.stop()
-  begun = saved.begin(request)
-  person = saved.people[request.person]
-  ringing = await ring_through(person, begun.ringing, :performing(begun))
-  payment = earnings.collect(begun.rung_as(ringing))
-  status: Status = if payment is some(paid) { :paid(paid) } else { :overtaken }
-  @recital = Recital { person, ringing, status }
-  if saved.game.won_on == begun.day { ring_unpaid(:peal) }
-}
-
-pub fn practice(person: Person) {
-  if not perform.running { ring_unpaid(:practice(person)) }
-}
-
-pub fn replay() {
-  // A replay changes nothing in the saved game.
-  claim never uses Storage.set
-  claim never uses saved.make_move
-
-  last = @recital else return
-  if last.replayable() is some(original) { ring_unpaid(:replay(last.person, original)) }
-}
-
-type Unpaid = practice(Person) | replay(Person, Ringing) | peal
-
-action ring_unpaid(piece: Unpaid) {
-  restart if running
-
-  match piece {
-    :practice(person) => await ring_practice(person)
-    :replay(person, original) => await ring_replay(person, original)
-    :peal => await ring_peal()
-  }
+// One thing rings at a time. A request is rung to its end, and these give way to a request or a
+// practice. A replay or the peal only ever begins when nothing else is ringing.
+fn cut_short() {
+  ring_practice.stop()
+  replay.stop()
+  ring_peal.stop()
 }
 
 // Nothing carries over into a new town, whichever tab moved there, or past a save that can't be
@@ -76,11 +41,32 @@ task clear_stage {
   restart on saved.town_seed, saved.is_unreadable
 
   perform.stop()
-  ring_unpaid.stop()
+  cut_short()
   @recital = none
 }
 
-fn ring_practice(person: Person) {
+pub action perform(request: Request) {
+  skip if running
+
+  cut_short()
+  begun = saved.begin(request)
+  person = saved.people[request.person]
+  ringing = await ring_through(person, begun.ringing, :performing(begun))
+  payment = earnings.collect(begun.rung_as(ringing))
+  status: Status = if payment is some(paid) { :paid(paid) } else { :overtaken }
+  @recital = Recital { person, ringing, status }
+  if saved.game.won_on == begun.day { ring_peal() }
+}
+
+pub fn practice(person: Person) {
+  if perform.running { return }
+  cut_short()
+  ring_practice(person)
+}
+
+action ring_practice(person: Person) {
+  restart if running
+
   ringing = await ring_through(person, saved.begin_practice(person), :practicing)
   @recital = Recital { person, ringing, status: :practiced }
 }
@@ -113,16 +99,23 @@ fn strike(edit ringing: Ringing, is_paid: Bool) {
   if ringing.ring_next(saved.bells) is some(bell) { ropes.pull(bell, is_paid: is_paid) }
 }
 
-fn ring_replay(person: Person, original: Ringing) {
+pub action replay() {
+  skip if running
+
+  // A replay changes nothing in the saved game.
+  claim never uses Storage.set
+  claim never uses saved.make_move
   claim never uses ropes.pull except [strike_again]
 
-  var again = Replay(original)
+  last = @recital else return
+  person = last.person
+  var again = Replay(last.replayable() else return)
   await metronome.beat_out(person.tune, () => {
     strike_again(edit again)
     @recital = Recital { person, ringing: again.so_far, status: :replaying(again) }
   })
 
-  @recital = Recital { person, ringing: again.so_far, status: :replayed(original) }
+  @recital = Recital { person, ringing: again.so_far, status: :replayed(again.original) }
 }
 
 // Rings a replay's next note, if it rang before and its bell is still there.
@@ -138,7 +131,9 @@ fn strike_again(edit again: Replay) {
 }
 
 // Clears the sky for the good news, and rings down the scale as a church does for a festival.
-fn ring_peal() {
+action ring_peal() {
+  skip if running
+
   @recital = none
   var beat = Beat()
   for _ in 0..3 {
