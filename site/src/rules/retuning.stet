@@ -66,6 +66,8 @@ fn retuning_in_key(notes: [Note], tower: Tower, shift: Shift) -> Retuning? {
     if BronzePitch.of(note.pitch + shift) is some(bell) { needed.bells.has(bell) }
   }
 
+  prove needed.lacking(tower).all_distinct(it => it)
+
   // Any other retuning in this key has all of these bells.
   prove every other: Retuning {
     if other.shift == shift and other.fits(notes, building) {
